@@ -1,0 +1,131 @@
+// The descriptor that stands before each piece of a record, and gives its mark and its length.
+//
+//   binary    2 bytes of length, a byte for the mark (0 whole, 1 first, 2 last, 3 middle), and a 0
+//   decimal   a digit for the mark (0 whole, 1 first, 2 middle, 3 last), and 4 digits of length
+//
+// The two really do number their marks differently, as IBM's and ANSI's formats do.
+
+must not panic
+
+pub table Mark | binary_code: u8 | decimal_code: u8 {
+  whole        | 0               | '0'
+  first        | 1               | '1'
+  middle       | 3               | '2'
+  last         | 2               | '3'
+}
+
+pub type Length = Int where 0 <= it <= 65_535
+type DescriptorSize = Int where 4 <= it <= 5
+
+// How a length is written.
+pub table Notation | descriptor_size: DescriptorSize | max_length: Length {
+  be16             | 4                               | 65_535
+  le16             | 4                               | 65_535
+  decimal          | 5                               | 9_999
+}
+
+// What a length counts: the descriptor and the data, or the data alone.
+pub type Counts = all | data
+
+pub data Format { notation: Notation, counts: Counts }
+
+// `size` is that of the piece's data, whatever its written length counts.
+pub data Descriptor { mark: Mark, size: Length }
+
+pub fn Format.descriptor_size(self) -> DescriptorSize { @notation.descriptor_size }
+
+// The byte for a block's unused space. Zeros won't do where they spell an empty, whole record.
+pub table filler(format: Format) -> u8 {
+  Format { notation: :decimal, .. } => '^'
+  Format { counts: :all, .. }       => 0x00
+  Format { counts: :data, .. }      => 0xff
+}
+
+// How much more than its data a piece's written length is.
+fn Format.length_bias(self) -> Length {
+  if @counts is :all { @descriptor_size() } else { 0 }
+}
+
+pub fn Format.write(self, descriptor: Descriptor, edit into: [u8]) {
+  require into.size == @descriptor_size()
+  require descriptor.size + @descriptor_size() <= @notation.max_length
+  claim @read(into) == descriptor
+
+  length = descriptor.size + @length_bias()
+  if @notation is :decimal {
+    into[0] = descriptor.mark.decimal_code
+    @notation.write_length(length, edit into[1..])
+  } else {
+    @notation.write_length(length, edit into[..4])
+    into[2] = descriptor.mark.binary_code
+  }
+}
+
+// Reads the descriptor that the bytes begin with, if they begin with one.
+pub fn Format.read(self, bytes: [u8]) -> Descriptor? {
+  claim if result is not none { bytes.size >= @descriptor_size() }
+
+  // Unused space is never taken for a piece.
+  claim if bytes.all(byte => byte == filler(self)) { result is none }
+
+  if bytes.size < @descriptor_size() { return none }
+  (mark, length) = if @notation is :decimal {
+    (try decimal_mark(bytes[0]), try read_digits(bytes[1..5]))
+  } else {
+    if bytes[3] != 0 { return none }
+    (try binary_mark(bytes[2]), @notation.read_binary(bytes))
+  }
+
+  Descriptor { mark, size: try Length.of(length - @length_bias()) }
+}
+
+table binary_mark(code: u8) -> Mark? {
+  0    => :whole
+  1    => :first
+  2    => :last
+  3    => :middle
+  else => none
+}
+
+table decimal_mark(code: u8) -> Mark? {
+  '0'  => :whole
+  '1'  => :first
+  '2'  => :middle
+  '3'  => :last
+  else => none
+}
+
+// Writes four digits, or else two bytes and two zeros.
+fn Notation.write_length(self, length: Length, edit into: [u8]) {
+  require into.size == 4, length <= @max_length
+
+  match self {
+    :be16 => into.store_be32(0, u32(length * 65_536))
+    :le16 => into.store_le32(0, u32(length))
+    :decimal => {
+      into[0] = u8('0' + length / 1000)
+      into[1] = u8('0' + length / 100 % 10)
+      into[2] = u8('0' + length / 10 % 10)
+      into[3] = u8('0' + length % 10)
+    }
+  }
+}
+
+fn Notation.read_binary(self, bytes: [u8]) -> Length {
+  require bytes.size >= 2
+
+  if self is :le16 { bytes.load_le16(0) } else { bytes.load_be16(0) }
+}
+
+fn read_digits(digits: [u8]) -> Length? {
+  require digits.size == 4
+
+  1000 * (try digit(digits[0]))
+    + 100 * (try digit(digits[1]))
+    + 10 * (try digit(digits[2]))
+    + (try digit(digits[3]))
+}
+
+fn digit(byte: u8) -> Int? {
+  if byte is '0'..='9' { Int(byte) - '0' } else { none }
+}
