@@ -1,0 +1,76 @@
+// How one system wants its blocks, and how that's said on the command line.
+import ./descriptor { Counts, Format, Notation }
+
+must not panic
+
+pub type BlockSize = Int where 1 <= it <= 65_535
+
+// Which records a receiver accepts in pieces. A `long` one is too long even for an empty block.
+pub type Split = any | long | never
+
+pub data Convention {
+  block_size: BlockSize,
+  format: Format,
+  alignment: BlockSize,  // A descriptor's offset in its block is a multiple of this.
+  split: Split,
+}
+  where block_size <= format.notation.max_length,
+    block_size % alignment == 0,
+    block_size > format.notation.descriptor_size
+
+// The first offset at or after this one where a descriptor may stand.
+pub fn Convention.align(self, offset: Int) -> Int {
+  require 0 <= offset <= @block_size
+  claim offset <= result <= @block_size and result < offset + @alignment
+  claim result % @alignment == 0
+
+  if @alignment == 1 { offset } else { offset.round_up(@alignment) }
+}
+
+// The most data that one piece can have.
+pub fn Convention.capacity(self) -> BlockSize { @block_size - @format.descriptor_size() }
+
+pub type Invalid { pub readonly message: Text }
+
+// Reads settings such as "block=2048,length=decimal,align=4".
+pub fn parse(text: Str) -> Convention fails Invalid {
+  var block_size: BlockSize? = none, alignment: BlockSize = 1
+  var notation = Notation.be16, counts = Counts.all, split = Split.any
+  var seen = List<Str>()
+  for setting in text.split(',') {
+    (name, given) = setting.cut('=')
+    if seen.has(name) { fail Invalid { message: "{name} is given twice" } }
+    seen.push(name)
+    value = given else ""
+    match name {
+      "block" => block_size = parse_size(name, value)
+      "align" => alignment = parse_size(name, value)
+      "length" =>
+        notation = Notation.from_name(value) else fail must_be(name, "be16, le16 or decimal")
+      "counts" => counts = Counts.from_name(value) else fail must_be(name, "all or data")
+      "split" => split = Split.from_name(value) else fail must_be(name, "any, long or never")
+      else => fail Invalid { message: "there's no setting called \"{name}\"" }
+    }
+  }
+
+  size = block_size else fail Invalid { message: "block=SIZE is missing" }
+
+  // In a larger block, a record could fit and yet have to be split, for want of a longer length.
+  if size > notation.max_length {
+    fail must_be("block", "at most {notation.max_length} with length={notation.name}")
+  }
+
+  if size % alignment != 0 { fail must_be("block", "a multiple of align") }
+  if size <= notation.descriptor_size {
+    fail must_be("block", "more than {notation.descriptor_size}, to have room for data")
+  }
+
+  Convention { block_size: size, format: Format { notation, counts }, alignment, split }
+}
+
+fn parse_size(name: Str, value: Str) -> BlockSize fails Invalid {
+  if value.parse_digits(10) is some(number) and BlockSize.of(number) is some(size) { return size }
+  fail must_be(name, "a number from 1 to 65535")
+}
+
+fn must_be(name: Str, allowed: Str) -> Invalid { Invalid { message: "{name} must be {allowed}" } }
