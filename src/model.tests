@@ -1,0 +1,111 @@
+// A slow and plain writer of blocks, for tests to compare with. It follows the description of the
+// formats, and calls none of the program's code.
+
+pub type Notation = be16 | le16 | decimal
+pub type Split = any | long | never
+pub type Mark = whole | first | middle | last
+type Alignment = Int where 1 <= it <= 8
+type Spare = Int where 0 <= it <= 40
+
+// A convention with small blocks, which still have room for a header of `max_header_size`.
+pub data Style {
+  notation: Notation,
+  counts_descriptor: Bool,
+  alignment: Alignment,
+  spare: Spare,
+  split: Split,
+}
+
+pub const max_header_size = 6
+pub type HeaderSize = Int where 0 <= it <= max_header_size
+pub type RecordSize = Int where 0 <= it <= 150
+
+pub data Piece { mark: Mark, data: List<u8> }
+pub type Block = List<Piece>
+
+// No two records are alike, and among them they have every byte, including those that fill blocks.
+pub fn records(sizes: [RecordSize]) -> List<List<u8>> {
+  List.filled_by(sizes.size, n => List.filled_by(sizes[n], i => u8((n * 47 + i * (n + 1)) % 256)))
+}
+
+pub fn Style.descriptor_size(self) -> Int {
+  if @notation is :decimal { 5 } else { 4 }
+}
+
+pub fn Style.block_size(self) -> Int {
+  (@descriptor_size() + max_header_size + @spare).round_up(@alignment)
+}
+
+// The convention as it's written on the command line.
+pub fn Style.settings(self) -> Text {
+  counts = if @counts_descriptor { "all" } else { "data" }
+  "block={@block_size()},length={@notation.name},counts={counts},align={@alignment}"
+    + ",split={@split.name}"
+}
+
+fn Style.fits(self, block: [Piece], size: Int) -> Bool {
+  used = block.sum(piece => (@descriptor_size() + piece.data.size).round_up(@alignment))
+  used + @descriptor_size() + size <= @block_size()
+}
+
+pub fn Style.accepts(self, record: [u8]) -> Bool { @split is not :never or @fits([], record.size) }
+
+// Cuts the records into pieces, and deals those into blocks.
+pub fn Style.lay_out(self, header_size: Int, all_records: [List<u8>]) -> List<Block> {
+  var blocks = List<Block>(), block = List<Piece>()
+  for record in all_records {
+    may_split = @split is :any or (@split is :long and not @fits([], record.size))
+    if not @fits(block, record.size) and not (may_split and @fits(block, max(header_size, 1))) {
+      blocks.push(block.take())
+    }
+
+    var data = List<u8>(), is_first = true
+    for byte in record {
+      if not @fits(block, data.size + 1) {
+        block.push(Piece { mark: if is_first { :first } else { :middle }, data: data.take() })
+        blocks.push(block.take())
+        is_first = false
+      }
+
+      data.push(byte)
+    }
+
+    block.push(Piece { mark: if is_first { :whole } else { :last }, data })
+  }
+
+  if not block.is_empty() { blocks.push(block) }
+  blocks
+}
+
+pub fn Style.encode(self, blocks: [Block]) -> List<u8> {
+  blocks.flat_map(block => @encode_block(block))
+}
+
+pub fn Style.encode_block(self, block: [Piece]) -> List<u8> {
+  filler: u8 = if @notation is :decimal { '^' } else if @counts_descriptor { 0 } else { 255 }
+  var bytes = List<u8>()
+  for piece in block {
+    bytes.append(@descriptor(piece))
+    bytes.extend(piece.data)
+    while bytes.size % @alignment != 0 { bytes.push(filler) }
+  }
+
+  while bytes.size < @block_size() { bytes.push(filler) }
+  bytes
+}
+
+fn Style.descriptor(self, piece: Piece) -> List<u8> {
+  length = piece.data.size + if @counts_descriptor { @descriptor_size() } else { 0 }
+  code: u8 = match piece.mark {
+    :whole => 0
+    :first => 1
+    :last => 2
+    :middle => 3
+  }
+
+  match @notation {
+    :be16 => [u8(length / 256), u8(length % 256), code, 0]
+    :le16 => [u8(length % 256), u8(length / 256), code, 0]
+    :decimal => "{Int(piece.mark)}{length.zero_pad(4)}".into_bytes()
+  }
+}
