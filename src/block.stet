@@ -1,0 +1,62 @@
+// Finds the pieces in a block that has been read.
+//
+// A block is checked to its end before any piece is used. A wrong length may only show at the next
+// descriptor, and by then the piece that has it has taken in bytes of another record.
+import ./convention { Convention }
+import ./descriptor { Descriptor, Length, Mark }
+
+must not panic
+
+// Where in its block a piece's descriptor is, and where its data starts and ends.
+pub data Piece { mark: Mark, offset: Length, start: Length, end: Length }
+
+pub table Flaw | message: Str {
+  empty        | "it has no pieces"
+  stray_bytes  | "it has bytes that are neither a piece nor filler"
+  overrun      | "a piece runs past its end"
+}
+
+pub data Damage { flaw: Flaw, offset: Length }
+
+// Replaces what's in `pieces`, which is passed in so that its memory can be used again.
+pub fn find_pieces(convention: Convention, block: [u8], edit pieces: List<Piece>) fails Damage {
+  require block.size == convention.block_size
+
+  // Each piece is just what its descriptor says, and no byte belongs to two of them.
+  claim every piece in pieces { is_described(convention, block, piece) }
+  claim every i in 1..pieces.size { pieces[i - 1].end <= pieces[i].offset }
+
+  pieces.clear()
+  format = convention.format
+  var offset: Length = 0
+  while format.read(block[offset..]) is some(found) {
+    start = offset + format.descriptor_size()
+    end = start + found.size
+    if end > block.size { fail Damage { flaw: :overrun, offset } }
+    pieces.push(Piece { mark: found.mark, offset, start, end })
+    offset = convention.align(end)
+    check_filler(convention, block[..offset], end)
+  }
+
+  check_filler(convention, block, offset)
+
+  // No sender writes such a block, but a wiped one looks like it, and a chain mustn't cross that.
+  if pieces.is_empty() { fail Damage { flaw: :empty, offset: 0 } }
+}
+
+fn check_filler(convention: Convention, bytes: [u8], from: Length) fails Damage {
+  require from <= bytes.size <= convention.block_size
+
+  filler = descriptor.filler(convention.format)
+  if bytes[from..].find_where(byte => byte != filler) is some(index) {
+    fail Damage { flaw: :stray_bytes, offset: from + index }
+  }
+}
+
+spec fn is_described(convention: Convention, block: [u8], piece: Piece) -> Bool {
+  piece.offset + convention.format.notation.descriptor_size == piece.start
+    and piece.start <= piece.end <= block.size
+    and convention.format.read(block[piece.offset..]) is some(found)
+    and found.mark == piece.mark
+    and found.size == piece.end - piece.start
+}

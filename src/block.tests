@@ -1,0 +1,45 @@
+import ./convention
+import ./model
+
+fn pieces_of(settings: Str, block: [u8]) -> List<Piece> {
+  var pieces = List<Piece>()
+  find_pieces(convention.parse(settings), block, edit pieces)
+  pieces
+}
+
+const aligned = "block=20,length=decimal,align=4"
+
+test "a block, worked by hand" {
+  expect pieces_of(aligned, "30007ab^10008cde^^^^") == [
+    Piece { mark: :last, offset: 0, start: 5, end: 7 },
+    Piece { mark: :first, offset: 8, start: 13, end: 16 },
+  ]
+}
+
+test "damage is found, with its place" {
+  expect pieces_of(aligned, "^^^^^^^^^^^^^^^^^^^^") fails Damage { flaw: :empty, offset: 0 }
+  expect pieces_of(aligned, "30007ab^10013cdefghi") fails Damage { flaw: :overrun, offset: 8 }
+  expect pieces_of(aligned, "30007abx10008cde^^^^") fails Damage { flaw: :stray_bytes, offset: 7 }
+  expect pieces_of(aligned, "30007ab^70008cde^^^^") fails Damage { flaw: :stray_bytes, offset: 8 }
+  expect pieces_of(aligned, "30007ab^10008cde^^^x") fails Damage { flaw: :stray_bytes, offset: 19 }
+}
+
+test "zeros are empty records only where a length counts just the data" {
+  zeros = [u8(0); 8]
+  expect pieces_of("block=8", zeros) fails Damage { flaw: :empty, offset: 0 }
+  expect pieces_of("block=8,counts=data", zeros).size == 2
+}
+
+test "it finds the pieces that the plain writer wrote" (
+  style: model.Style,
+  sizes: List<model.RecordSize>,
+) {
+  records = model.records(sizes).filter(record => style.accepts(record))
+  for written in style.lay_out(0, records) {
+    bytes = style.encode_block(written)
+    found = pieces_of(style.settings(), bytes)
+    expect found.map(piece => piece.mark.name) == written.map(piece => piece.mark.name)
+    expect found.map(piece => copy bytes[piece.start..piece.end])
+      == written.map(piece => piece.data)
+  }
+}
