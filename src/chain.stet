@@ -1,0 +1,88 @@
+// Follows the marks on the pieces, and says which pieces make up a record. It never sees their
+// data.
+import ./descriptor { Length, Mark }
+
+// Pieces in a row that seem to belong to one record. `offset` is where the first is in the input.
+pub data Run { offset: Size, has_first: Bool, pieces: Size = 0, bytes: Size = 0 }
+
+// What came after a run that isn't a record.
+pub type Ending = last_piece | next_record | damage | end_of_input
+
+pub data Broken { run: Run, ending: Ending }
+
+// What to do with a piece's data.
+pub type Action =
+  | pass    // It's a record by itself.
+  | start   // Hold it, in place of whatever is held.
+  | append  // Add it to what's held.
+  | finish  // Add it to what's held, which is then a record.
+  | drop
+
+pub data Step { action: Action, broken: Broken? = none }
+
+// `marks` are those of all the pieces since the input was last interrupted.
+pub type Chain { run: Run? = none, marks: ProofOnly<List<Mark>> = proof_only([]) }
+  claim (@run is some(run) and run.has_first) == awaits_last(@marks)
+
+pub fn Chain.new() -> Chain { Chain {} }
+
+// Whether the marks end with a first piece, and then only middle ones.
+spec fn awaits_last(marks: [Mark]) -> Bool {
+  mark = marks.last() else return false
+  mark == :first or (mark == :middle and awaits_last(marks[..marks.size - 1]))
+}
+
+pub fn Chain.follow(edit self, mark: Mark, offset: Size, size: Length) -> Step {
+  claim @marks == old @marks + [mark]
+
+  // A record is a whole piece, or else a first, any middles and a last, with nothing between them.
+  claim (result.action == :pass) == (mark == :whole)
+  claim (result.action == :start) == (mark == :first)
+  claim (result.action == :append) == (mark == :middle and awaits_last(old @marks))
+  claim (result.action == :finish) == (mark == :last and awaits_last(old @marks))
+
+  // No byte goes missing without a report, and none is reported twice.
+  claim old @pending_bytes() + size
+    == @pending_bytes()
+      + (if result.action == :pass { size } else { 0 })
+      + (if result.action == :finish { old @pending_bytes() + size } else { 0 })
+      + (if result.broken is some(broken) { broken.run.bytes } else { 0 })
+
+  @marks = proof_only(@marks + [mark])
+  match mark {
+    :whole => Step { action: :pass, broken: ended_by(@run.take(), :next_record) }
+    :first => {
+      before = replace(edit @run, Run { offset, has_first: true }.with_piece(size))
+      Step { action: :start, broken: ended_by(before, :next_record) }
+    }
+    :middle => {
+      run = (@run else Run { offset, has_first: false }).with_piece(size)
+      @run = run
+      Step { action: if run.has_first { :append } else { :drop } }
+    }
+    :last => {
+      run = (@run.take() else Run { offset, has_first: false }).with_piece(size)
+      if run.has_first { return Step { action: :finish } }
+      Step { action: :drop, broken: Broken { run, ending: :last_piece } }
+    }
+  }
+}
+
+// Call this wherever pieces may be missing, so that no chain reaches across.
+pub fn Chain.interrupt(edit self, ending: Ending) -> Broken? {
+  claim @marks == [] and @pending_bytes() == 0
+  claim old @pending_bytes() == if result is some(broken) { broken.run.bytes } else { 0 }
+
+  @marks = proof_only([])
+  ended_by(@run.take(), ending)
+}
+
+spec fn Chain.pending_bytes(self) -> Int {
+  if @run is some(run) { run.bytes } else { 0 }
+}
+
+fn Run.with_piece(self, size: Length) -> Run {
+  Run { ..self, pieces: @pieces + 1, bytes: @bytes + size }
+}
+
+fn ended_by(run: Run?, ending: Ending) -> Broken? { Broken { run: try run, ending } }
