@@ -1,0 +1,45 @@
+// What had to be left out of the output, and how that's put to the user.
+import codec
+import ./block { Flaw }
+import ./chain { Broken, Ending }
+
+// `offset` is a place in the input, and `header` is as much of the record's header as arrived.
+pub type Fault =
+  | broken_chain(Broken, header: List<u8>)
+  | too_long(offset: Size, size: Size, header: List<u8>)
+  | damaged_block(offset: Size, flaw: Flaw, flaw_offset: Size)
+
+pub fn Fault.message(self) -> Text {
+  match self {
+    :broken_chain(Broken { run, ending }, header) => {
+      lack = if run.has_first {
+        "no last piece before {following(ending)}"
+      } else if ending is :last_piece {
+        "no first piece"
+      } else {
+        "no first piece, and no last piece before {following(ending)}"
+      }
+
+      "byte {run.offset}: broken chain{named(header)}: {lack}; dropped "
+        + "{run.pieces.with_noun("piece")} with {run.bytes.with_noun("byte")}"
+    }
+    :too_long(offset, size, header) => {
+      "byte {offset}: record too long{named(header)}: its {size.with_commas()} bytes don't fit a block, and "
+        + "can't be split; dropped it"
+    }
+    :damaged_block(offset, flaw, flaw_offset) => {
+      "byte {offset}: damaged block: {flaw.message}, at byte {flaw_offset}; dropped it"
+    }
+  }
+}
+
+table following(ending: Ending) -> Str {
+  :last_piece   => "a last piece"
+  :next_record  => "the next record"
+  :damage       => "damage"
+  :end_of_input => "the end of the input"
+}
+
+fn named(header: [u8]) -> Text {
+  if header.is_empty() { "" } else { " \"{codec.escape_bytes(header)}\"" }
+}

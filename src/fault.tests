@@ -1,0 +1,26 @@
+import ./chain { Run }
+
+fn broken(has_first: Bool, ending: Ending, header: [u8]) -> Text {
+  run = Run { offset: 80, has_first, pieces: 1, bytes: 75 }
+  Fault.broken_chain(Broken { run, ending }, header).message()
+}
+
+test "a broken chain says what it lacks" {
+  expect broken(true, :next_record, "A17")
+    == `byte 80: broken chain "A17": no last piece before the next record; dropped 1 piece with 75 bytes`
+  expect broken(false, :last_piece, "")
+    == "byte 80: broken chain: no first piece; dropped 1 piece with 75 bytes"
+  expect broken(false, :end_of_input, "")
+    .contains(": no first piece, and no last piece before the end of the input;")
+}
+
+test "a header can't add a line or act on the terminal" {
+  expect broken(true, :damage, [0xc1, '\n', 0x1b, '"']).contains(`chain "\xc1\n\x1b\"":`)
+}
+
+test "the other faults" {
+  expect Fault.too_long(8, 99, "B2".bytes).message()
+    == `byte 8: record too long "B2": its 99 bytes don't fit a block, and can't be split; dropped it`
+  expect Fault.damaged_block(80, :overrun, 92).message()
+    == "byte 80: damaged block: a piece runs past its end, at byte 92; dropped it"
+}
