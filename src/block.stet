@@ -14,6 +14,7 @@ pub table Flaw | message: Str {
   empty        | "it has no pieces"
   stray_bytes  | "it has bytes that are neither a piece nor filler"
   overrun      | "a piece runs past its end"
+  cut_short    | "the input ends inside it"
 }
 
 pub data Damage { flaw: Flaw, offset: Length }

@@ -1,0 +1,116 @@
+// Streams records from a sender's blocks into a receiver's.
+//
+// A chain isn't known to be sound until its last piece arrives, and what's been written can't be
+// taken back. So its data waits in a spool, which moves to a temporary file if it grows large.
+import file_changes { Spool }
+import io
+import ./block { Damage, Piece }
+import ./chain { Broken, Chain }
+import ./convention { Convention }
+import ./fault { Fault }
+import ./packer { Packer }
+import ./receiver { Receiver }
+
+// Two blocks of the largest size.
+const spool_memory = 128 * 1024
+
+// Passes each block of the output to `emit`, and each fault to `report` as soon as it's found.
+pub fn reblock(
+  edit input: io.Reader,
+  sender: Convention,
+  receiver: Receiver,
+  emit: fn([u8]) fails io.Error,
+  report: fn(Fault),
+) {
+  var job = Job { receiver, chain: Chain(), packer: Packer(receiver) }
+  var pieces = List<Piece>()
+  file_changes.spool_with(io.temp_folder(), spool_memory, (edit spool) => {
+    while input.fill(sender.block_size) > 0 {
+      offset = Size(input.position())
+      bytes = input.buffered().first_items(sender.block_size)
+      if read_block(sender, bytes, edit pieces) is some(damage) {
+        job.report_broken(job.chain.interrupt(:damage), report)
+        report(:damaged_block(offset, damage.flaw, offset + damage.offset))
+      } else {
+        for piece in pieces {
+          job.take_piece(piece, offset, bytes[piece.start..piece.end], edit spool, emit, report)
+        }
+      }
+
+      input.skip(bytes.size)
+    }
+  })
+
+  job.report_broken(job.chain.interrupt(:end_of_input), report)
+  job.packer.finish(emit)
+}
+
+fn read_block(sender: Convention, bytes: [u8], edit pieces: List<Piece>) -> Damage? {
+  if bytes.size < sender.block_size { return Damage { flaw: :cut_short, offset: bytes.size } }
+  block.find_pieces(sender, bytes, edit pieces) catch damage { return damage }
+  none
+}
+
+// `record_offset` and `header` are those of the record in the spool.
+type Job {
+  receiver: Receiver,
+  chain: Chain,
+  packer: Packer,
+  record_offset: Size = 0,
+  header: List<u8> = [],
+}
+
+fn Job.take_piece(
+  edit self,
+  piece: Piece,
+  block_offset: Size,
+  data: [u8],
+  edit spool: Spool,
+  emit: fn([u8]) fails io.Error,
+  report: fn(Fault),
+) {
+  offset = block_offset + piece.offset
+  step = @chain.follow(piece.mark, offset, data.size)
+  @report_broken(step.broken, report)
+  match step.action {
+    :pass => if @receiver.accepts(data.size) {
+      @packer.begin(data.size, emit)
+      @packer.add(data, emit)
+    } else {
+      report(:too_long(offset, data.size, data.first_items(@receiver.header_size)))
+    }
+    :start => {
+      spool.clear()
+      @header.clear()
+      @record_offset = offset
+      @hold(data, edit spool)
+    }
+    :append => @hold(data, edit spool)
+    :finish => {
+      @hold(data, edit spool)
+      @release(edit spool, emit, report)
+    }
+    :drop => {}
+  }
+}
+
+fn Job.hold(edit self, data: [u8], edit spool: Spool) {
+  @header.extend(data.first_items(@receiver.header_size - @header.size))
+  spool.add(data)
+}
+
+fn Job.release(edit self, edit spool: Spool, emit: fn([u8]) fails io.Error, report: fn(Fault)) {
+  if not @receiver.accepts(spool.size) {
+    report(:too_long(@record_offset, spool.size, @header))
+    return
+  }
+
+  @packer.begin(spool.size, emit)
+  var at: Size = 0
+  while spool.next(edit at) is some(part) { @packer.add(part, emit) }
+}
+
+fn Job.report_broken(self, found: Broken?, report: fn(Fault)) {
+  broken = found else return
+  report(:broken_chain(broken, if broken.run.has_first { @header } else { [] }))
+}
