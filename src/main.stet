@@ -6,6 +6,7 @@ import ./convention { Convention }
 import ./descriptor { Length }
 import ./reblock
 import ./receiver { Receiver }
+import ./summary { Summary }
 
 // Repacks spanned records from one system's blocks into another's, and reports what's broken.
 //
@@ -33,17 +34,18 @@ Options is cli.Cli {
 
 fn main() -> u8 {
   options = cli.read<Options>("reblock") catch e { return cli.report(e) }
-  fault_count = run(options) catch failure {
+  totals = run(options) catch failure {
     return match failure {
       cli.Error(e) => cli.report(e)
       io.Error(e) => io.report(3, "reblock: {e}")
     }
   }
 
-  if fault_count == 0 { 0 } else { 1 }
+  io.print_error(totals.text())
+  if totals.has_faults() { 1 } else { 0 }
 }
 
-fn run(options: Options) -> Size {
+fn run(options: Options) -> Summary {
   sender = parse_convention("--from", options.from)
   receiver = parse_receiver(options)
   (input, output) = (options.input.path(), options.output.path())
@@ -53,13 +55,14 @@ fn run(options: Options) -> Size {
     fail invalid("OUTPUT is the same file as INPUT")
   }
 
-  var reader = io.reader_or_stdin(input), fault_count: Size = 0
-  io.save_or_print(output, emit => reblock.reblock(edit reader, sender, receiver, emit, fault => {
-    fault_count += 1
-    io.print_error("reblock: {fault.message()}")
-  }))
+  var reader = io.reader_or_stdin(input), totals = Summary {}
+  io.save_or_print(output, emit => {
+    totals = reblock.reblock(edit reader, sender, receiver, emit, fault => {
+      io.print_error("reblock: {fault.message()}")
+    })
+  })
 
-  fault_count
+  totals
 }
 
 fn parse_convention(option: Str, settings: Str) -> Convention {

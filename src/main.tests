@@ -5,6 +5,14 @@ import server/scenarios { CommandResult, check_all_or_nothing, run_command }
 const sample = "00013A1:wages^^^10016B2:dividend30011s+rent^^^^^00008C3:^^^^^^^^"
 const sample_in_24 = "00013A1:wages10011B2:div30016idends+rent00008C3:"
 const to_24 = "--from block=16,length=decimal --to block=24,length=decimal --header 3"
+const sample_summary = """
+  input:   64 bytes in 4 blocks
+  output:  48 bytes in 2 blocks
+  space:   28 data (58.3%), 20 control, 0 filler
+  records: 3 written, 1 split
+  faults:  0 broken chains, 0 damaged blocks, 0 records too long
+
+  """
 
 fn with_tool(scene: fn()) {
   scenarios.run(main, autostart: false, files: [("in", sample), ("out", "old")], scene)
@@ -12,10 +20,18 @@ fn with_tool(scene: fn()) {
 
 test "from a file to a file, and from a pipe to a pipe" with scenarios {
   with_tool(() => {
-    expect run_command("{to_24} in out") == CommandResult {}
+    expect run_command("{to_24} in out") == CommandResult { stderr: sample_summary }
     expect scenarios.read_file("out") == sample_in_24
-    expect run_command("{to_24} - -", input: sample) == CommandResult { stdout: sample_in_24 }
-    expect run_command("{to_24} - -") == CommandResult {}
+    expect run_command("{to_24} - -", input: sample)
+      == CommandResult { stdout: sample_in_24, stderr: sample_summary }
+  })
+}
+
+test "no input makes no output" with scenarios {
+  with_tool(() => {
+    outcome = run_command("{to_24} - out")
+    expect outcome.exit_code == 0 and scenarios.read_file("out") == ""
+    expect outcome.stderr.contains("space:   0 data, 0 control, 0 filler\n")
   })
 }
 
@@ -24,8 +40,15 @@ test "a broken chain is reported, and the other records go through" with scenari
     expect run_command("{to_24} - -", input: sample[..32] + sample[48..]) == CommandResult {
       exit_code: 1,
       stdout: "00013A1:wages00008C3:^^^",
-      stderr: `reblock: byte 16: broken chain "B2:": no last piece before the next record; `
-        + "dropped 1 piece with 11 bytes\n",
+      stderr: """
+        reblock: byte 16: broken chain "B2:": no last piece before the next record; dropped 1 piece with 11 bytes
+        input:   48 bytes in 3 blocks
+        output:  24 bytes in 1 block
+        space:   11 data (45.8%), 10 control, 3 filler
+        records: 2 written, 0 split
+        faults:  1 broken chain, 0 damaged blocks, 0 records too long
+
+        """,
     }
   })
 }

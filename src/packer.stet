@@ -4,6 +4,7 @@
 // Each finished block is passed to `emit`.
 import ./descriptor { Descriptor, Length, Mark }
 import ./receiver { Receiver }
+import ./summary { Space }
 
 pub type Packer {
   receiver: Receiver,
@@ -11,6 +12,7 @@ pub type Packer {
   used: Length = 0,
   pub readonly record_left: Size = 0,  // The bytes of this record that are still to be added,
   piece_left: Length = 0,              // and how many of them belong in this block.
+  pub readonly space: Space = Space {},
 }
 
 pub fn Packer.new(receiver: Receiver) -> Packer {
@@ -27,6 +29,9 @@ pub fn Packer.begin<E>(edit self, record_size: Size, emit: fn([u8]) fails E) fai
   }
 
   @record_left = record_size
+  @space.records += 1
+  @space.split_records += Int(size < record_size)
+  @space.data_bytes += record_size
   @open_piece(if size == record_size { :whole } else { :first }, size)
 }
 
@@ -58,6 +63,7 @@ fn Packer.open_piece(edit self, mark: Mark, size: Length) {
   format.write(Descriptor { mark, size }, edit @block[@used..end])
   @used = end
   @piece_left = size
+  @space.control_bytes += format.descriptor_size()
 }
 
 fn Packer.copy_in(edit self, bytes: [u8]) {
@@ -69,11 +75,13 @@ fn Packer.copy_in(edit self, bytes: [u8]) {
 
 fn Packer.pad_to(edit self, end: Length) {
   @block[@used..end].fill(descriptor.filler(@receiver.convention.format))
+  @space.filler_bytes += end - @used
   @used = end
 }
 
 fn Packer.close_block<E>(edit self, emit: fn([u8]) fails E) fails E {
   @pad_to(@block.size)
   emit(@block)
+  @space.blocks += 1
   @used = 0
 }

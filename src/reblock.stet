@@ -10,6 +10,7 @@ import ./convention { Convention }
 import ./fault { Fault }
 import ./packer { Packer }
 import ./receiver { Receiver }
+import ./summary { Summary }
 
 // Two blocks of the largest size.
 const spool_memory = 128 * 1024
@@ -21,7 +22,7 @@ pub fn reblock(
   receiver: Receiver,
   emit: fn([u8]) fails io.Error,
   report: fn(Fault),
-) {
+) -> Summary {
   var job = Job { receiver, chain: Chain(), packer: Packer(receiver) }
   var pieces = List<Piece>()
   file_changes.spool_with(io.temp_folder(), spool_memory, (edit spool) => {
@@ -30,19 +31,22 @@ pub fn reblock(
       bytes = input.buffered().first_items(sender.block_size)
       if read_block(sender, bytes, edit pieces) is some(damage) {
         job.report_broken(job.chain.interrupt(:damage), report)
-        report(:damaged_block(offset, damage.flaw, offset + damage.offset))
+        job.note(:damaged_block(offset, damage.flaw, offset + damage.offset), report)
       } else {
         for piece in pieces {
           job.take_piece(piece, offset, bytes[piece.start..piece.end], edit spool, emit, report)
         }
       }
 
+      job.summary.input_blocks += 1
+      job.summary.input_bytes += bytes.size
       input.skip(bytes.size)
     }
   })
 
   job.report_broken(job.chain.interrupt(:end_of_input), report)
   job.packer.finish(emit)
+  Summary { ..job.summary, output: job.packer.space }
 }
 
 fn read_block(sender: Convention, bytes: [u8], edit pieces: List<Piece>) -> Damage? {
@@ -58,6 +62,7 @@ type Job {
   packer: Packer,
   record_offset: Size = 0,
   header: List<u8> = [],
+  summary: Summary = Summary {},
 }
 
 fn Job.take_piece(
@@ -77,7 +82,7 @@ fn Job.take_piece(
       @packer.begin(data.size, emit)
       @packer.add(data, emit)
     } else {
-      report(:too_long(offset, data.size, data.first_items(@receiver.header_size)))
+      @note(:too_long(offset, data.size, data.first_items(@receiver.header_size)), report)
     }
     :start => {
       spool.clear()
@@ -101,7 +106,7 @@ fn Job.hold(edit self, data: [u8], edit spool: Spool) {
 
 fn Job.release(edit self, edit spool: Spool, emit: fn([u8]) fails io.Error, report: fn(Fault)) {
   if not @receiver.accepts(spool.size) {
-    report(:too_long(@record_offset, spool.size, @header))
+    @note(:too_long(@record_offset, spool.size, @header), report)
     return
   }
 
@@ -110,7 +115,12 @@ fn Job.release(edit self, edit spool: Spool, emit: fn([u8]) fails io.Error, repo
   while spool.next(edit at) is some(part) { @packer.add(part, emit) }
 }
 
-fn Job.report_broken(self, found: Broken?, report: fn(Fault)) {
+fn Job.report_broken(edit self, found: Broken?, report: fn(Fault)) {
   broken = found else return
-  report(:broken_chain(broken, if broken.run.has_first { @header } else { [] }))
+  @note(:broken_chain(broken, if broken.run.has_first { @header } else { [] }), report)
+}
+
+fn Job.note(edit self, fault: Fault, report: fn(Fault)) {
+  @summary.count(fault)
+  report(fault)
 }

@@ -1,0 +1,53 @@
+// The totals that are printed at the end of a run.
+import ./fault { Fault }
+
+// What was written. Every byte is data, control (such as a descriptor) or filler.
+pub data Space {
+  records: Size = 0,
+  split_records: Size = 0,
+  blocks: Size = 0,
+  data_bytes: Size = 0,
+  control_bytes: Size = 0,
+  filler_bytes: Size = 0,
+}
+
+pub data Summary {
+  input_blocks: Size = 0,
+  input_bytes: Size = 0,
+  output: Space = Space {},
+  broken_chains: Size = 0,
+  damaged_blocks: Size = 0,
+  too_long: Size = 0,
+}
+
+pub fn Summary.count(edit self, fault: Fault) {
+  claim @has_faults()
+
+  match fault {
+    :broken_chain(_, _) => @broken_chains += 1
+    :damaged_block(_, _, _) => @damaged_blocks += 1
+    :too_long(_, _, _) => @too_long += 1
+  }
+}
+
+pub fn Summary.has_faults(self) -> Bool { @broken_chains + @damaged_blocks + @too_long > 0 }
+
+pub fn Summary.text(self) -> Text {
+  space = @output
+  total = space.data_bytes + space.control_bytes + space.filler_bytes
+  share = if total == 0 {
+    ""
+  } else {
+    " ({(100.0 * F64(space.data_bytes) / F64(total)).to_fixed(1)}%)"
+  }
+
+  [
+    "input:   {@input_bytes.with_noun("byte")} in {@input_blocks.with_noun("block")}",
+    "output:  {total.with_noun("byte")} in {space.blocks.with_noun("block")}",
+    "space:   {space.data_bytes.with_commas()} data{share}, "
+      + "{space.control_bytes.with_commas()} control, {space.filler_bytes.with_commas()} filler",
+    "records: {space.records.with_commas()} written, {space.split_records.with_commas()} split",
+    "faults:  {@broken_chains.with_noun("broken chain")}, "
+      + "{@damaged_blocks.with_noun("damaged block")}, {@too_long.with_noun("record")} too long",
+  ].join("\n")
+}
