@@ -57,7 +57,7 @@ fn run(options: Options) -> Summary {
 
   var reader = io.reader_or_stdin(input), totals = Summary {}
   io.save_or_print(output, emit => {
-    totals = reblock.reblock(edit reader, sender, receiver, emit, fault => {
+    totals = reblock.reblock(edit reader, sender, receiver, io.temp_folder(), emit, fault => {
       io.print_error("reblock: {fault.message()}")
     })
   })

@@ -20,12 +20,13 @@ pub fn reblock(
   edit input: io.Reader,
   sender: Convention,
   receiver: Receiver,
+  spool_folder: Path,
   emit: fn([u8]) fails io.Error,
   report: fn(Fault),
 ) -> Summary {
   var job = Job { receiver, chain: Chain(), packer: Packer(receiver) }
   var pieces = List<Piece>()
-  file_changes.spool_with(io.temp_folder(), spool_memory, (edit spool) => {
+  file_changes.spool_with(spool_folder, spool_memory, (edit spool) => {
     while input.fill(sender.block_size) > 0 {
       offset = Size(input.position())
       bytes = input.buffered().first_items(sender.block_size)

@@ -1,0 +1,162 @@
+// Whole runs, compared with the plain writer. They're generated with small blocks, so that most
+// records are split.
+import system { FakeDisk }
+import ./convention
+import ./model { Block, HeaderSize, RecordSize, Style }
+
+with Fs, Disk, FileInfo, FileControl = FakeDisk.new()
+
+data Outcome { output: List<u8>, faults: List<Fault>, summary: Summary }
+
+fn run(from: Str, to: Str, header_size: HeaderSize, input: [u8]) -> Outcome {
+  Fs.files["in"] = input
+  var reader = io.reader("in"), output = List<u8>(), faults = List<Fault>()
+  summary = reblock(
+    edit reader,
+    convention.parse(from),
+    Receiver { convention: convention.parse(to), header_size },
+    ".",
+    bytes => output.extend(bytes),
+    fault => faults.push(fault),
+  )
+
+  Outcome { output, faults, summary }
+}
+
+// The sender knows nothing of the header, and may split it.
+fn sent(from: Style, sizes: [RecordSize]) -> (List<List<u8>>, List<Block>) {
+  records = model.records(sizes).filter(record => from.accepts(record))
+  (records, from.lay_out(0, records))
+}
+
+test "a sound input gives the plain writer's blocks, and their true totals" (
+  from: Style,
+  to: Style,
+  header_size: HeaderSize,
+  sizes: List<RecordSize>,
+) {
+  (records, blocks) = sent(from, sizes)
+  input = from.encode(blocks)
+  outcome = run(from.settings(), to.settings(), header_size, input)
+
+  kept = records.filter(record => to.accepts(record))
+  expected = to.lay_out(header_size, kept)
+  expect outcome.output == to.encode(expected)
+
+  pieces = expected.flat_map(block => block)
+  data_bytes = kept.sum(record => record.size)
+  control_bytes = pieces.size * to.descriptor_size()
+  expect outcome.summary == Summary {
+    input_blocks: blocks.size,
+    input_bytes: input.size,
+    output: summary.Space {
+      records: kept.size,
+      split_records: pieces.count(piece => piece.mark is :first),
+      blocks: expected.size,
+      data_bytes,
+      control_bytes,
+      filler_bytes: outcome.output.size - data_bytes - control_bytes,
+    },
+    too_long: records.size - kept.size,
+  }
+
+  refused = records.filter(record => not to.accepts(record))
+  expect outcome.faults.size == refused.size
+  for i, record in refused {
+    expect outcome.faults[i] is :too_long(_, size, header)
+      and size == record.size
+      and header == record[..header_size]
+  }
+}
+
+// The records that have no piece in any of the lost blocks. It goes by which record a piece came
+// from, as the program can't.
+fn survivors(records: [List<u8>], blocks: [Block], is_lost: fn(Int) -> Bool) -> List<List<u8>> {
+  var kept = List<List<u8>>(), number = 0, is_intact = true
+  for index, block in blocks {
+    for piece in block {
+      if is_lost(index) { is_intact = false }
+      if piece.mark is :whole | :last {
+        if is_intact { kept.push(records[number]) }
+        number += 1
+        is_intact = true
+      }
+    }
+  }
+
+  kept
+}
+
+type Harm = wiped | scribbled
+
+test "damaged blocks cost just the records that were in them" (
+  from: Style,
+  to: Style,
+  sizes: List<RecordSize>,
+  harms: List<(u8, Harm)>,
+) {
+  (records, blocks) = sent(from, sizes)
+  if blocks.is_empty() { return }
+  harm_at = Map.of(harms, ((place, harm)) => (Int(place) % blocks.size, harm))
+  var input = List<u8>()
+  for index, block in blocks {
+    var bytes = from.encode_block(block)
+    match harm_at.get(index) {
+      some(:wiped) => bytes = from.encode_block([])
+      some(:scribbled) => bytes[3] = '?'
+      none => {}
+    }
+
+    input.append(bytes)
+  }
+
+  outcome = run(from.settings(), to.settings(), 4, input)
+  intact = survivors(records, blocks, index => harm_at.has(index))
+  expect outcome.output == to.encode(to.lay_out(4, intact.filter(record => to.accepts(record))))
+  expect outcome.summary.damaged_blocks == harm_at.size
+
+  // The rest of each record that was hit is accounted for.
+  arrived = List.filled_by(blocks.size, index => {
+    if harm_at.has(index) { 0 } else { blocks[index].sum(piece => piece.data.size) }
+  })
+
+  dropped = outcome.faults.sum(fault => {
+    if fault is :broken_chain(broken, _) { broken.run.bytes } else { 0 }
+  })
+
+  expect dropped == arrived.sum() - intact.sum(record => record.size)
+}
+
+const text_12 = "block=12,length=decimal"
+
+test "a length that takes in the next record's bytes spoils its whole block" {
+  outcome = run("block=20,length=decimal", text_12, 1, "00015aa00008bbbccc^^00006d^^^^^^^^^^^^^^")
+  expect outcome.output == "00006d^^^^^^".bytes
+  expect outcome.faults == [:damaged_block(0, :stray_bytes, 15)]
+}
+
+test "a broken chain is named by its own header, even one that came in parts" {
+  outcome = run(text_12, text_12, 3, "10006a20006b20007cd^^^^^10007xy^^^^^00006z30006w")
+  expect outcome.output == "00006z^^^^^^".bytes
+  expect outcome.faults.map(fault => copy fault.message().cut(';').0) == [
+    `byte 0: broken chain "abc": no last piece before the next record`,
+    `byte 24: broken chain "xy": no last piece before the next record`,
+    "byte 42: broken chain: no first piece",
+  ]
+}
+
+// One record in blocks of 9,000 bytes, which is more than the spool keeps in memory.
+fn long_record(letter: Str, is_finished: Bool) -> Text {
+  data = letter.repeat(8_995)
+  "19000{data}" + "29000{data}".repeat(18) + if is_finished { "39000{data}" } else { "" }
+}
+
+const text_9000 = "block=9000,length=decimal"
+
+test "a long chain that breaks leaves nothing behind" {
+  input = long_record("a", true) + long_record("b", false) + long_record("c", true)
+  outcome = run(text_9000, text_9000, 2, input)
+  expect outcome.output == (long_record("a", true) + long_record("c", true)).bytes
+  expect outcome.summary.broken_chains == 1
+  expect Fs.files.keys() == ["in"]
+}
