@@ -2,7 +2,7 @@
 //
 // A block is checked to its end before any piece is used. A wrong length may only show at the next
 // descriptor, and by then the piece that has it has taken in bytes of another record.
-import ./convention { Convention }
+import ./convention { Convention, field_size }
 import ./descriptor { Descriptor, Length, Mark }
 
 must not panic
@@ -19,9 +19,18 @@ pub table Flaw | message: Str {
 
 pub data Damage { flaw: Flaw, offset: Length }
 
+// The size of the block that the bytes begin with, or none if its length is missing or impossible.
+pub fn size_of_next(convention: Convention, bytes: [u8]) -> Length? {
+  claim if result is some(size) { 0 < size <= convention.block_size }
+
+  if not convention.framing.is_sized { return convention.block_size }
+  size = try convention.format.notation.read_length(try bytes.slice(0, field_size))
+  if convention.first_offset() <= size <= convention.block_size { size } else { none }
+}
+
 // Replaces what's in `pieces`, which is passed in so that its memory can be used again.
 pub fn find_pieces(convention: Convention, block: [u8], edit pieces: List<Piece>) fails Damage {
-  require block.size == convention.block_size
+  require convention.first_offset() <= block.size <= convention.block_size
 
   // Each piece is just what its descriptor says, and no byte belongs to two of them.
   claim every piece in pieces { is_described(convention, block, piece) }
@@ -29,13 +38,16 @@ pub fn find_pieces(convention: Convention, block: [u8], edit pieces: List<Piece>
 
   pieces.clear()
   format = convention.format
-  var offset: Length = 0
+  var offset = convention.first_offset()
+  check_filler(convention, block[..offset], convention.framing.prefix_size())
   while format.read(block[offset..]) is some(found) {
     start = offset + format.descriptor_size()
     end = start + found.size
     if end > block.size { fail Damage { flaw: :overrun, offset } }
     pieces.push(Piece { mark: found.mark, offset, start, end })
-    offset = convention.align(end)
+
+    // A sized block may end right after its last piece.
+    offset = min(convention.align(end), block.size)
     check_filler(convention, block[..offset], end)
   }
 

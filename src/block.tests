@@ -43,3 +43,17 @@ test "it finds the pieces that the plain writer wrote" (
       == written.map(piece => piece.data)
   }
 }
+
+test "a sized block says where it ends" {
+  sized = convention.parse("block=20,length=decimal,sized=yes")
+  expect size_of_next(sized, "0011") == 11 and size_of_next(sized, "0020") == 20
+  expect size_of_next(sized, each("0021", "0003", "0000", "00x1", "001")) is none
+
+  binary = convention.parse("block=20,sized=yes")
+  expect size_of_next(binary, [0, 11, 0, 0]) == 11 and size_of_next(binary, [0, 11, 1, 0]) is none
+}
+
+test "a sized block needn't be filled up to its alignment" {
+  expect pieces_of("{aligned},sized=yes", each("001100007ab", "001200007ab^"))
+    == [Piece { mark: :whole, offset: 4, start: 9, end: 11 }]
+}

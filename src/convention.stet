@@ -1,5 +1,5 @@
 // How one system wants its blocks, and how that's said on the command line.
-import ./descriptor { Counts, Format, Notation }
+import ./descriptor { Counts, Format, Length, Notation }
 
 must not panic
 
@@ -8,15 +8,32 @@ pub type BlockSize = Int where 1 <= it <= 65_535
 // Which records a receiver accepts in pieces. A `long` one is too long even for an empty block.
 pub type Split = any | long | never
 
+// The size of each field in a block's prefix.
+pub const field_size = 4
+
+// What a block has besides its pieces. If it's sized, it begins with its own length and ends after
+// its last piece. Otherwise it's filled up to the block size.
+pub data Framing { is_sized: Bool }
+
 pub data Convention {
   block_size: BlockSize,
   format: Format,
   alignment: BlockSize,  // A descriptor's offset in its block is a multiple of this.
   split: Split,
+  framing: Framing,
 }
   where block_size <= format.notation.max_length,
     block_size % alignment == 0,
-    block_size > format.notation.descriptor_size
+    block_size > framing.first_offset(alignment) + format.notation.descriptor_size
+
+pub fn Framing.prefix_size(self) -> Length {
+  if @is_sized { field_size } else { 0 }
+}
+
+fn Framing.first_offset(self, alignment: BlockSize) -> Length { @prefix_size().round_up(alignment) }
+
+// Where a block's first descriptor stands.
+pub fn Convention.first_offset(self) -> Length { @framing.first_offset(@alignment) }
 
 // The first offset at or after this one where a descriptor may stand.
 pub fn Convention.align(self, offset: Int) -> Int {
@@ -28,7 +45,9 @@ pub fn Convention.align(self, offset: Int) -> Int {
 }
 
 // The most data that one piece can have.
-pub fn Convention.capacity(self) -> BlockSize { @block_size - @format.descriptor_size() }
+pub fn Convention.capacity(self) -> BlockSize {
+  @block_size - @first_offset() - @format.descriptor_size()
+}
 
 pub type Invalid { pub readonly message: Text }
 
@@ -36,6 +55,7 @@ pub type Invalid { pub readonly message: Text }
 pub fn parse(text: Str) -> Convention fails Invalid {
   var block_size: BlockSize? = none, alignment: BlockSize = 1
   var notation = Notation.be16, counts = Counts.all, split = Split.any
+  var framing = Framing { is_sized: false }
   var seen = List<Str>()
   for setting in text.split(',') {
     (name, given) = setting.cut('=')
@@ -49,6 +69,7 @@ pub fn parse(text: Str) -> Convention fails Invalid {
         notation = Notation.from_name(value) else fail must_be(name, "be16, le16 or decimal")
       "counts" => counts = Counts.from_name(value) else fail must_be(name, "all or data")
       "split" => split = Split.from_name(value) else fail must_be(name, "any, long or never")
+      "sized" => framing.is_sized = parse_flag(name, value)
       else => fail Invalid { message: "there's no setting called \"{name}\"" }
     }
   }
@@ -61,16 +82,25 @@ pub fn parse(text: Str) -> Convention fails Invalid {
   }
 
   if size % alignment != 0 { fail must_be("block", "a multiple of align") }
-  if size <= notation.descriptor_size {
-    fail must_be("block", "more than {notation.descriptor_size}, to have room for data")
+  overhead = framing.first_offset(alignment) + notation.descriptor_size
+  if size <= overhead {
+    fail must_be("block", "more than {overhead}, to have room for data")
   }
 
-  Convention { block_size: size, format: Format { notation, counts }, alignment, split }
+  Convention { block_size: size, format: Format { notation, counts }, alignment, split, framing }
 }
 
 fn parse_size(name: Str, value: Str) -> BlockSize fails Invalid {
   if value.parse_digits(10) is some(number) and BlockSize.of(number) is some(size) { return size }
   fail must_be(name, "a number from 1 to 65535")
+}
+
+fn parse_flag(name: Str, value: Str) -> Bool fails Invalid {
+  match value {
+    "yes" => true
+    "no" => false
+    else => fail must_be(name, "yes or no")
+  }
 }
 
 fn must_be(name: Str, allowed: Str) -> Invalid { Invalid { message: "{name} must be {allowed}" } }

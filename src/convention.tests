@@ -4,15 +4,17 @@ test "only the block size has no default" {
     format: Format { notation: :be16, counts: :all },
     alignment: 1,
     split: :any,
+    framing: Framing { is_sized: false },
   }
 }
 
 test "settings come in any order" {
-  expect parse("split=long,align=6,counts=data,length=decimal,block=9996") == Convention {
+  expect parse("split=long,align=6,counts=data,length=decimal,block=9996,sized=yes") == Convention {
     block_size: 9996,
     format: Format { notation: :decimal, counts: :data },
     alignment: 6,
     split: :long,
+    framing: Framing { is_sized: true },
   }
 }
 
@@ -37,5 +39,7 @@ test complaint {
   "block=80,split=yes"         => "split must be any, long or never"
   "block=10000,length=decimal" => "block must be at most 9999 with length=decimal"
   "block=82,align=4"           => "block must be a multiple of align"
+  "block=80,sized"             => "sized must be yes or no"
+  "block=8,align=8,sized=yes"  => "block must be more than 12, to have room for data"
   "block=4"                    => "block must be more than 4, to have room for data"
 }

@@ -95,9 +95,10 @@ table decimal_mark(code: u8) -> Mark? {
   else => none
 }
 
-// Writes four digits, or else two bytes and two zeros.
-fn Notation.write_length(self, length: Length, edit into: [u8]) {
+// Writes four digits, or else two bytes and two zeros. A block's own length is written this way.
+pub fn Notation.write_length(self, length: Length, edit into: [u8]) {
   require into.size == 4, length <= @max_length
+  claim @read_length(into) == length
 
   match self {
     :be16 => into.store_be32(0, u32(length * 65_536))
@@ -109,6 +110,13 @@ fn Notation.write_length(self, length: Length, edit into: [u8]) {
       into[3] = u8('0' + length % 10)
     }
   }
+}
+
+pub fn Notation.read_length(self, bytes: [u8]) -> Length? {
+  require bytes.size == 4
+
+  if self is :decimal { return read_digits(bytes) }
+  if bytes[2] == 0 and bytes[3] == 0 { @read_binary(bytes) } else { none }
 }
 
 fn Notation.read_binary(self, bytes: [u8]) -> Length {

@@ -8,6 +8,7 @@ pub type Fault =
   | broken_chain(Broken, header: List<u8>)
   | too_long(offset: Size, size: Size, header: List<u8>)
   | damaged_block(offset: Size, flaw: Flaw, flaw_offset: Size)
+  | bad_block_length(offset: Size, bytes_left: Size)
 
 pub fn Fault.message(self) -> Text {
   match self {
@@ -29,6 +30,10 @@ pub fn Fault.message(self) -> Text {
     }
     :damaged_block(offset, flaw, flaw_offset) => {
       "byte {offset}: damaged block: {flaw.message}, at byte {flaw_offset}; dropped it"
+    }
+    :bad_block_length(offset, bytes_left) => {
+      "byte {offset}: damaged block: its length is impossible, so no later block can be found; "
+        + "dropped the last {bytes_left.with_noun("byte")}"
     }
   }
 }

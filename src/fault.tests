@@ -23,4 +23,5 @@ test "the other faults" {
     == `byte 8: record too long "B2": its 99 bytes don't fit a block, and can't be split; dropped it`
   expect Fault.damaged_block(80, :overrun, 92).message()
     == "byte 80: damaged block: a piece runs past its end, at byte 92; dropped it"
+  expect Fault.bad_block_length(80, 1200).message().ends_with("; dropped the last 1,200 bytes")
 }

@@ -16,6 +16,7 @@ import ./summary { Summary }
 //   counts=all|data           whether a piece's length counts its descriptor too
 //   align=1|SIZE              descriptors stand at multiples of this
 //   split=any|long|never      which records the receiver takes in pieces
+//   sized=no|yes              whether a block begins with its length, and isn't filled up
 data Options {
   from: Text,              // the input's convention
   to: Text,                // the output's convention

@@ -14,6 +14,7 @@ pub data Style {
   alignment: Alignment,
   spare: Spare,
   split: Split,
+  is_sized: Bool,
 }
 
 pub const max_header_size = 6
@@ -32,20 +33,30 @@ pub fn Style.descriptor_size(self) -> Int {
   if @notation is :decimal { 5 } else { 4 }
 }
 
+pub fn Style.prefix_size(self) -> Int {
+  if @is_sized { 4 } else { 0 }
+}
+
+pub fn Style.first_offset(self) -> Int { @prefix_size().round_up(@alignment) }
+
 pub fn Style.block_size(self) -> Int {
-  (@descriptor_size() + max_header_size + @spare).round_up(@alignment)
+  (@first_offset() + @descriptor_size() + max_header_size + @spare).round_up(@alignment)
 }
 
 // The convention as it's written on the command line.
 pub fn Style.settings(self) -> Text {
   counts = if @counts_descriptor { "all" } else { "data" }
   "block={@block_size()},length={@notation.name},counts={counts},align={@alignment}"
-    + ",split={@split.name}"
+    + ",split={@split.name},sized={yes_or_no(@is_sized)}"
+}
+
+fn yes_or_no(flag: Bool) -> Str {
+  if flag { "yes" } else { "no" }
 }
 
 fn Style.fits(self, block: [Piece], size: Int) -> Bool {
   used = block.sum(piece => (@descriptor_size() + piece.data.size).round_up(@alignment))
-  used + @descriptor_size() + size <= @block_size()
+  @first_offset() + used + @descriptor_size() + size <= @block_size()
 }
 
 pub fn Style.accepts(self, record: [u8]) -> Bool { @split is not :never or @fits([], record.size) }
@@ -83,15 +94,24 @@ pub fn Style.encode(self, blocks: [Block]) -> List<u8> {
 
 pub fn Style.encode_block(self, block: [Piece]) -> List<u8> {
   filler: u8 = if @notation is :decimal { '^' } else if @counts_descriptor { 0 } else { 255 }
-  var bytes = List<u8>()
+  var bytes = List.filled(@first_offset(), filler)
   for piece in block {
     bytes.append(@descriptor(piece))
     bytes.extend(piece.data)
     while bytes.size % @alignment != 0 { bytes.push(filler) }
   }
 
-  while bytes.size < @block_size() { bytes.push(filler) }
-  bytes
+  while not @is_sized and bytes.size < @block_size() { bytes.push(filler) }
+  prefix = if @is_sized { @block_length(bytes.size) } else { [] }
+  concat([prefix, bytes[prefix.size..]])
+}
+
+fn Style.block_length(self, length: Int) -> List<u8> {
+  match @notation {
+    :be16 => [u8(length / 256), u8(length % 256), 0, 0]
+    :le16 => [u8(length % 256), u8(length / 256), 0, 0]
+    :decimal => length.zero_pad(4).into_bytes()
+  }
 }
 
 fn Style.descriptor(self, piece: Piece) -> List<u8> {

@@ -2,6 +2,7 @@
 //
 // Call `begin` with a record's size, and then `add` with its bytes, in as many parts as you like.
 // Each finished block is passed to `emit`.
+import ./convention { field_size }
 import ./descriptor { Descriptor, Length, Mark }
 import ./receiver { Receiver }
 import ./summary { Space }
@@ -22,9 +23,11 @@ pub fn Packer.new(receiver: Receiver) -> Packer {
 pub fn Packer.begin<E>(edit self, record_size: Size, emit: fn([u8]) fails E) fails E {
   require @record_left == 0, @receiver.accepts(record_size)
 
+  if @space.records == 0 { @open_block() }
   @pad_to(@receiver.convention.align(@used))
   size = @receiver.first_cut(@used, record_size) else {
     @close_block(emit)
+    @open_block()
     @receiver.first_cut(@used, record_size) else panic("an empty block takes any accepted record")
   }
 
@@ -44,6 +47,7 @@ pub fn Packer.add<E>(edit self, bytes: [u8], emit: fn([u8]) fails E) fails E {
     @copy_in(rest[..size])
     rest = rest[size..]
     @close_block(emit)
+    @open_block()
     next_size = min(@record_left, @receiver.convention.capacity())
     @open_piece(if next_size == @record_left { :last } else { :middle }, next_size)
   }
@@ -54,7 +58,7 @@ pub fn Packer.add<E>(edit self, bytes: [u8], emit: fn([u8]) fails E) fails E {
 pub fn Packer.finish<E>(edit self, emit: fn([u8]) fails E) fails E {
   require @record_left == 0
 
-  if @used > 0 { @close_block(emit) }
+  if @space.records > 0 { @close_block(emit) }
 }
 
 fn Packer.open_piece(edit self, mark: Mark, size: Length) {
@@ -79,9 +83,22 @@ fn Packer.pad_to(edit self, end: Length) {
   @used = end
 }
 
+// Leaves room for the prefix, which is written when the block is closed.
+fn Packer.open_block(edit self) {
+  @used = @receiver.convention.framing.prefix_size()
+  @space.control_bytes += @used
+  @pad_to(@receiver.convention.first_offset())
+}
+
 fn Packer.close_block<E>(edit self, emit: fn([u8]) fails E) fails E {
-  @pad_to(@block.size)
-  emit(@block)
+  to = @receiver.convention
+  if to.framing.is_sized {
+    @pad_to(to.align(@used))
+    to.format.notation.write_length(@used, edit @block[..field_size])
+  } else {
+    @pad_to(to.block_size)
+  }
+
+  emit(@block[..@used])
   @space.blocks += 1
-  @used = 0
 }

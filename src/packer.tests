@@ -28,6 +28,8 @@ test pack_words {
   "block=16", "abcd efghi"            => "00009abcd^^^^^^^00010efghi^^^^^^"
   "block=16,split=never", "abc defgh" => "00008abc^^^^^^^^00010defgh^^^^^^"
   "block=16,align=4", "a b"           => "00006a^^00006b^^"
+  "block=16,sized=yes", "abcdefghi j" => "001610012abcdefg001130007hi001000006j"
+  "block=18,sized=yes,align=6", "ab"  => "0018^^00007ab^^^^^"
   "block=9,counts=data", "abcdefghi"  => "10004abcd20004efgh30001i^^^"
 }
 

@@ -29,8 +29,17 @@ pub fn reblock(
   file_changes.spool_with(spool_folder, spool_memory, (edit spool) => {
     while input.fill(sender.block_size) > 0 {
       offset = Size(input.position())
-      bytes = input.buffered().first_items(sender.block_size)
-      if read_block(sender, bytes, edit pieces) is some(damage) {
+      job.summary.input_blocks += 1
+
+      // Searching for the next block could mistake a record's data for one.
+      size = block.size_of_next(sender, input.buffered()) else {
+        job.report_broken(job.chain.interrupt(:damage), report)
+        job.note(:bad_block_length(offset, skip_rest(edit input)), report)
+        break
+      }
+
+      bytes = input.buffered().first_items(size)
+      if read_block(sender, size, bytes, edit pieces) is some(damage) {
         job.report_broken(job.chain.interrupt(:damage), report)
         job.note(:damaged_block(offset, damage.flaw, offset + damage.offset), report)
       } else {
@@ -39,19 +48,24 @@ pub fn reblock(
         }
       }
 
-      job.summary.input_blocks += 1
-      job.summary.input_bytes += bytes.size
       input.skip(bytes.size)
     }
   })
 
   job.report_broken(job.chain.interrupt(:end_of_input), report)
   job.packer.finish(emit)
-  Summary { ..job.summary, output: job.packer.space }
+  Summary { ..job.summary, input_bytes: input.position(), output: job.packer.space }
 }
 
-fn read_block(sender: Convention, bytes: [u8], edit pieces: List<Piece>) -> Damage? {
-  if bytes.size < sender.block_size { return Damage { flaw: :cut_short, offset: bytes.size } }
+// Returns how many bytes were left.
+fn skip_rest(edit input: io.Reader) -> Size {
+  start = input.position()
+  while input.fill(1) > 0 { input.skip(input.buffered().size) }
+  input.position() - start
+}
+
+fn read_block(sender: Convention, size: Size, bytes: [u8], edit pieces: List<Piece>) -> Damage? {
+  if bytes.size < size { return Damage { flaw: :cut_short, offset: bytes.size } }
   block.find_pieces(sender, bytes, edit pieces) catch damage { return damage }
   none
 }

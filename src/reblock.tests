@@ -45,7 +45,7 @@ test "a sound input gives the plain writer's blocks, and their true totals" (
 
   pieces = expected.flat_map(block => block)
   data_bytes = kept.sum(record => record.size)
-  control_bytes = pieces.size * to.descriptor_size()
+  control_bytes = pieces.size * to.descriptor_size() + expected.size * to.prefix_size()
   expect outcome.summary == Summary {
     input_blocks: blocks.size,
     input_bytes: input.size,
@@ -103,7 +103,7 @@ test "damaged blocks cost just the records that were in them" (
     var bytes = from.encode_block(block)
     match harm_at.get(index) {
       some(:wiped) => bytes = from.encode_block([])
-      some(:scribbled) => bytes[3] = '?'
+      some(:scribbled) => bytes[from.first_offset() + 3] = '?'
       none => {}
     }
 
@@ -143,6 +143,15 @@ test "a broken chain is named by its own header, even one that came in parts" {
     `byte 24: broken chain "xy": no last piece before the next record`,
     "byte 42: broken chain: no first piece",
   ]
+}
+
+test "after a block's impossible length, the rest is reported and not guessed at" {
+  input = "001600006a10006b001730006c001000006d"
+  outcome = run("block=16,length=decimal,sized=yes", text_12, 1, input)
+  expect outcome.output == "00006a^^^^^^".bytes
+  expect outcome.faults
+    is [:broken_chain(Broken { ending: :damage, .. }, _), :bad_block_length(16, 20)]
+  expect outcome.summary.input_bytes == input.size and outcome.summary.damaged_blocks == 1
 }
 
 // One record in blocks of 9,000 bytes, which is more than the spool keeps in memory.

@@ -9,9 +9,9 @@ pub data Receiver { convention: Convention, header_size: Length }
   where header_size <= convention.capacity()
 
 pub fn Receiver.accepts(self, record_size: Size) -> Bool {
-  claim result == (@fits(0, record_size) or @convention.split != :never)
+  claim result == (@fits_empty_block(record_size) or @convention.split != :never)
 
-  record_size <= @convention.capacity() or @convention.split is not :never
+  @convention.split is not :never or record_size <= @convention.capacity()
 }
 
 // How much of a record goes into the current block, of which `used` bytes are taken. It's none if
@@ -47,11 +47,16 @@ spec fn Receiver.fits(self, used: Int, size: Int) -> Bool {
   used + @convention.format.notation.descriptor_size + size <= @convention.block_size
 }
 
+spec fn Receiver.fits_empty_block(self, size: Int) -> Bool {
+  @fits(@convention.first_offset(), size)
+}
+
 spec fn Receiver.allows_split(self, record_size: Int) -> Bool {
-  @convention.split == :any or (@convention.split == :long and not @fits(0, record_size))
+  @convention.split == :any or (@convention.split == :long and not @fits_empty_block(record_size))
 }
 
 // No record is put off forever.
 pub proof fn an_empty_block_takes_any_accepted_record(receiver: Receiver, record_size: Size) {
-  claim receiver.accepts(record_size) == (receiver.first_cut(0, record_size) is not none)
+  spec start = receiver.convention.first_offset()
+  claim receiver.accepts(record_size) == (receiver.first_cut(start, record_size) is not none)
 }

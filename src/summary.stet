@@ -1,7 +1,7 @@
 // The totals that are printed at the end of a run.
 import ./fault { Fault }
 
-// What was written. Every byte is data, control (such as a descriptor) or filler.
+// What was written. Every byte is data, control (a descriptor or a block's prefix) or filler.
 pub data Space {
   records: Size = 0,
   split_records: Size = 0,
@@ -25,7 +25,7 @@ pub fn Summary.count(edit self, fault: Fault) {
 
   match fault {
     :broken_chain(_, _) => @broken_chains += 1
-    :damaged_block(_, _, _) => @damaged_blocks += 1
+    :damaged_block(_, _, _) | :bad_block_length(_, _) => @damaged_blocks += 1
     :too_long(_, _, _) => @too_long += 1
   }
 }
