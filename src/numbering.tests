@@ -1,0 +1,42 @@
+fn written(notation: Notation, ordinal: Size) -> List<u8> {
+  var bytes = List.filled(4, u8(0xaa))
+  write(notation, ordinal, edit bytes)
+  bytes
+}
+
+test "numbers, worked by hand" {
+  expect written(:be16, 65_538) == [0, 1, 0, 2] and written(:le16, 65_538) == [2, 0, 1, 0]
+  expect written(:be16, (1 << 32) + 1) == [0, 0, 0, 1]
+  expect written(:decimal, 10_042) == "0042".bytes
+  expect read(:decimal, "00^2") is none
+}
+
+// An x is a damaged block.
+fn orders(numbers: Str) -> Text {
+  var sequence = Sequence(:decimal), names = List<Text>()
+  for word in numbers.words() {
+    if word.to_int() is some(number) {
+      names.push(sequence.admit(number).name)
+    } else {
+      sequence.skip_damaged()
+    }
+  }
+
+  names.join(" ")
+}
+
+test orders {
+  "1 2 3"              => "next next next"
+  "2 3"                => "jumped next"
+  "1 4 5"              => "next jumped next"
+  "1 2 2 3"            => "next next stale next"
+  "1 2 3 2 3 4"        => "next next next stale stale next"
+  "1 3 2 4"            => "next jumped stale next"
+  "1 3 3 4"            => "next jumped stale next"
+  "1 x 3"              => "next next"
+  "1 x 2"              => "next next"
+  "1 x 4"              => "next jumped"
+  "1 4002 3 4"         => "next jumped jumped next"
+  "1 9002 3 4"         => "next stale jumped next"
+  "4000 8000 9999 0 1" => "jumped jumped jumped next next"
+}
