@@ -4,6 +4,7 @@
 // descriptor, and by then the piece that has it has taken in bytes of another record.
 import ./convention { Convention, field_size }
 import ./descriptor { Descriptor, Length, Mark }
+import ./numbering
 
 must not panic
 
@@ -14,6 +15,7 @@ pub table Flaw | message: Str {
   empty        | "it has no pieces"
   stray_bytes  | "it has bytes that are neither a piece nor filler"
   overrun      | "a piece runs past its end"
+  bad_number   | "its number isn't four digits"
   cut_short    | "the input ends inside it"
 }
 
@@ -26,6 +28,12 @@ pub fn size_of_next(convention: Convention, bytes: [u8]) -> Length? {
   if not convention.framing.is_sized { return convention.block_size }
   size = try convention.format.notation.read_length(try bytes.slice(0, field_size))
   if convention.first_offset() <= size <= convention.block_size { size } else { none }
+}
+
+// The number of the numbered block that the bytes begin with, if it can be read.
+pub fn number_of(convention: Convention, bytes: [u8]) -> numbering.Number? {
+  offset = convention.framing.number_offset()
+  numbering.read(convention.format.notation, try bytes.slice(offset, offset + field_size))
 }
 
 // Replaces what's in `pieces`, which is passed in so that its memory can be used again.

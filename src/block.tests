@@ -36,7 +36,7 @@ test "it finds the pieces that the plain writer wrote" (
 ) {
   records = model.records(sizes).filter(record => style.accepts(record))
   for written in style.lay_out(0, records) {
-    bytes = style.encode_block(written)
+    bytes = style.encode_block(1, written)
     found = pieces_of(style.settings(), bytes)
     expect found.map(piece => piece.mark.name) == written.map(piece => piece.mark.name)
     expect found.map(piece => copy bytes[piece.start..piece.end])
@@ -56,4 +56,10 @@ test "a sized block says where it ends" {
 test "a sized block needn't be filled up to its alignment" {
   expect pieces_of("{aligned},sized=yes", each("001100007ab", "001200007ab^"))
     == [Piece { mark: :whole, offset: 4, start: 9, end: 11 }]
+}
+
+test "a block's number follows its length" {
+  numbered = convention.parse("{aligned},sized=yes,numbered=yes")
+  expect number_of(numbered, "0016004200007ab^") == 42
+  expect number_of(numbered, each("0016004?00007ab^", "0016004")) is none
 }

@@ -12,8 +12,8 @@ pub type Split = any | long | never
 pub const field_size = 4
 
 // What a block has besides its pieces. If it's sized, it begins with its own length and ends after
-// its last piece. Otherwise it's filled up to the block size.
-pub data Framing { is_sized: Bool }
+// its last piece. Otherwise it's filled up to the block size. If it's numbered, that comes next.
+pub data Framing { is_sized: Bool, is_numbered: Bool }
 
 pub data Convention {
   block_size: BlockSize,
@@ -26,8 +26,12 @@ pub data Convention {
     block_size % alignment == 0,
     block_size > framing.first_offset(alignment) + format.notation.descriptor_size
 
-pub fn Framing.prefix_size(self) -> Length {
+pub fn Framing.number_offset(self) -> Length {
   if @is_sized { field_size } else { 0 }
+}
+
+pub fn Framing.prefix_size(self) -> Length {
+  @number_offset() + if @is_numbered { field_size } else { 0 }
 }
 
 fn Framing.first_offset(self, alignment: BlockSize) -> Length { @prefix_size().round_up(alignment) }
@@ -55,7 +59,7 @@ pub type Invalid { pub readonly message: Text }
 pub fn parse(text: Str) -> Convention fails Invalid {
   var block_size: BlockSize? = none, alignment: BlockSize = 1
   var notation = Notation.be16, counts = Counts.all, split = Split.any
-  var framing = Framing { is_sized: false }
+  var framing = Framing { is_sized: false, is_numbered: false }
   var seen = List<Str>()
   for setting in text.split(',') {
     (name, given) = setting.cut('=')
@@ -70,6 +74,7 @@ pub fn parse(text: Str) -> Convention fails Invalid {
       "counts" => counts = Counts.from_name(value) else fail must_be(name, "all or data")
       "split" => split = Split.from_name(value) else fail must_be(name, "any, long or never")
       "sized" => framing.is_sized = parse_flag(name, value)
+      "numbered" => framing.is_numbered = parse_flag(name, value)
       else => fail Invalid { message: "there's no setting called \"{name}\"" }
     }
   }

@@ -4,18 +4,19 @@ test "only the block size has no default" {
     format: Format { notation: :be16, counts: :all },
     alignment: 1,
     split: :any,
-    framing: Framing { is_sized: false },
+    framing: Framing { is_sized: false, is_numbered: false },
   }
 }
 
 test "settings come in any order" {
-  expect parse("split=long,align=6,counts=data,length=decimal,block=9996,sized=yes") == Convention {
-    block_size: 9996,
-    format: Format { notation: :decimal, counts: :data },
-    alignment: 6,
-    split: :long,
-    framing: Framing { is_sized: true },
-  }
+  expect parse("split=long,align=6,counts=data,length=decimal,block=9996,sized=yes,numbered=yes")
+    == Convention {
+      block_size: 9996,
+      format: Format { notation: :decimal, counts: :data },
+      alignment: 6,
+      split: :long,
+      framing: Framing { is_sized: true, is_numbered: true },
+    }
 }
 
 fn complaint(text: Str) -> Text {

@@ -2,6 +2,7 @@
 import codec
 import ./block { Flaw }
 import ./chain { Broken, Ending }
+import ./numbering { Number }
 
 // `offset` is a place in the input, and `header` is as much of the record's header as arrived.
 pub type Fault =
@@ -9,6 +10,7 @@ pub type Fault =
   | too_long(offset: Size, size: Size, header: List<u8>)
   | damaged_block(offset: Size, flaw: Flaw, flaw_offset: Size)
   | bad_block_length(offset: Size, bytes_left: Size)
+  | out_of_sequence(offset: Size, number: Number, expected: Number, is_dropped: Bool)
 
 pub fn Fault.message(self) -> Text {
   match self {
@@ -34,6 +36,10 @@ pub fn Fault.message(self) -> Text {
     :bad_block_length(offset, bytes_left) => {
       "byte {offset}: damaged block: its length is impossible, so no later block can be found; "
         + "dropped the last {bytes_left.with_noun("byte")}"
+    }
+    :out_of_sequence(offset, number, expected, is_dropped) => {
+      "byte {offset}: block out of sequence: it's number {number}, and not {expected}; "
+        + if is_dropped { "dropped it" } else { "went on from it" }
     }
   }
 }

@@ -24,4 +24,7 @@ test "the other faults" {
   expect Fault.damaged_block(80, :overrun, 92).message()
     == "byte 80: damaged block: a piece runs past its end, at byte 92; dropped it"
   expect Fault.bad_block_length(80, 1200).message().ends_with("; dropped the last 1,200 bytes")
+  expect Fault.out_of_sequence(80, 5, 2, false).message()
+    == "byte 80: block out of sequence: it's number 5, and not 2; went on from it"
+  expect Fault.out_of_sequence(80, 1, 2, true).message().ends_with("; dropped it")
 }

@@ -17,6 +17,7 @@ import ./summary { Summary }
 //   align=1|SIZE              descriptors stand at multiples of this
 //   split=any|long|never      which records the receiver takes in pieces
 //   sized=no|yes              whether a block begins with its length, and isn't filled up
+//   numbered=no|yes           whether blocks have numbers, which show if one is lost
 data Options {
   from: Text,              // the input's convention
   to: Text,                // the output's convention

@@ -10,7 +10,7 @@ const sample_summary = """
   output:  48 bytes in 2 blocks
   space:   28 data (58.3%), 20 control, 0 filler
   records: 3 written, 1 split
-  faults:  0 broken chains, 0 damaged blocks, 0 records too long
+  faults:  0 broken chains, 0 damaged blocks, 0 out of sequence, 0 records too long
 
   """
 
@@ -46,7 +46,7 @@ test "a broken chain is reported, and the other records go through" with scenari
         output:  24 bytes in 1 block
         space:   11 data (45.8%), 10 control, 3 filler
         records: 2 written, 0 split
-        faults:  1 broken chain, 0 damaged blocks, 0 records too long
+        faults:  1 broken chain, 0 damaged blocks, 0 out of sequence, 0 records too long
 
         """,
     }

@@ -15,6 +15,7 @@ pub data Style {
   spare: Spare,
   split: Split,
   is_sized: Bool,
+  is_numbered: Bool,
 }
 
 pub const max_header_size = 6
@@ -33,9 +34,7 @@ pub fn Style.descriptor_size(self) -> Int {
   if @notation is :decimal { 5 } else { 4 }
 }
 
-pub fn Style.prefix_size(self) -> Int {
-  if @is_sized { 4 } else { 0 }
-}
+pub fn Style.prefix_size(self) -> Int { 4 * Int(@is_sized) + 4 * Int(@is_numbered) }
 
 pub fn Style.first_offset(self) -> Int { @prefix_size().round_up(@alignment) }
 
@@ -47,7 +46,7 @@ pub fn Style.block_size(self) -> Int {
 pub fn Style.settings(self) -> Text {
   counts = if @counts_descriptor { "all" } else { "data" }
   "block={@block_size()},length={@notation.name},counts={counts},align={@alignment}"
-    + ",split={@split.name},sized={yes_or_no(@is_sized)}"
+    + ",split={@split.name},sized={yes_or_no(@is_sized)},numbered={yes_or_no(@is_numbered)}"
 }
 
 fn yes_or_no(flag: Bool) -> Str {
@@ -89,10 +88,10 @@ pub fn Style.lay_out(self, header_size: Int, all_records: [List<u8>]) -> List<Bl
 }
 
 pub fn Style.encode(self, blocks: [Block]) -> List<u8> {
-  blocks.flat_map(block => @encode_block(block))
+  List.filled_by(blocks.size, index => @encode_block(index + 1, blocks[index])).join([])
 }
 
-pub fn Style.encode_block(self, block: [Piece]) -> List<u8> {
+pub fn Style.encode_block(self, number: Int, block: [Piece]) -> List<u8> {
   filler: u8 = if @notation is :decimal { '^' } else if @counts_descriptor { 0 } else { 255 }
   var bytes = List.filled(@first_offset(), filler)
   for piece in block {
@@ -102,7 +101,9 @@ pub fn Style.encode_block(self, block: [Piece]) -> List<u8> {
   }
 
   while not @is_sized and bytes.size < @block_size() { bytes.push(filler) }
-  prefix = if @is_sized { @block_length(bytes.size) } else { [] }
+  var prefix = List<u8>()
+  if @is_sized { prefix.append(@block_length(bytes.size)) }
+  if @is_numbered { prefix.append(@block_number(number)) }
   concat([prefix, bytes[prefix.size..]])
 }
 
@@ -111,6 +112,14 @@ fn Style.block_length(self, length: Int) -> List<u8> {
     :be16 => [u8(length / 256), u8(length % 256), 0, 0]
     :le16 => [u8(length % 256), u8(length / 256), 0, 0]
     :decimal => length.zero_pad(4).into_bytes()
+  }
+}
+
+fn Style.block_number(self, number: Int) -> List<u8> {
+  match @notation {
+    :be16 => [0, 0, u8(number / 256), u8(number % 256)]
+    :le16 => [u8(number % 256), u8(number / 256), 0, 0]
+    :decimal => (number % 10_000).zero_pad(4).into_bytes()
   }
 }
 

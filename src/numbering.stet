@@ -46,6 +46,8 @@ pub type Sequence {
 
 pub fn Sequence.new(notation: Notation) -> Sequence { Sequence { notation } }
 
+pub fn Sequence.expected(self) -> Number { (@last + 1) % modulus(@notation) }
+
 pub fn Sequence.skip_damaged(edit self) { @unread += 1 }
 
 // `following` is the number of the block after this one, if there's one to read.

@@ -4,6 +4,7 @@
 // Each finished block is passed to `emit`.
 import ./convention { field_size }
 import ./descriptor { Descriptor, Length, Mark }
+import ./numbering
 import ./receiver { Receiver }
 import ./summary { Space }
 
@@ -99,6 +100,11 @@ fn Packer.close_block<E>(edit self, emit: fn([u8]) fails E) fails E {
     @pad_to(to.block_size)
   }
 
-  emit(@block[..@used])
   @space.blocks += 1
+  if to.framing.is_numbered {
+    start = to.framing.number_offset()
+    numbering.write(to.format.notation, @space.blocks, edit @block[start..start + field_size])
+  }
+
+  emit(@block[..@used])
 }

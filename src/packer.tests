@@ -22,15 +22,16 @@ fn pack_words(settings: Str, words: Str) -> Text {
 }
 
 test pack_words {
-  "block=16", ""                      => ""
-  "block=16", "abcdefghijk"           => "00016abcdefghijk"
-  "block=16", "abc defgh"             => "00008abc10008def30007gh^^^^^^^^^"
-  "block=16", "abcd efghi"            => "00009abcd^^^^^^^00010efghi^^^^^^"
-  "block=16,split=never", "abc defgh" => "00008abc^^^^^^^^00010defgh^^^^^^"
-  "block=16,align=4", "a b"           => "00006a^^00006b^^"
-  "block=16,sized=yes", "abcdefghi j" => "001610012abcdefg001130007hi001000006j"
-  "block=18,sized=yes,align=6", "ab"  => "0018^^00007ab^^^^^"
-  "block=9,counts=data", "abcdefghi"  => "10004abcd20004efgh30001i^^^"
+  "block=16", ""                            => ""
+  "block=16", "abcdefghijk"                 => "00016abcdefghijk"
+  "block=16", "abc defgh"                   => "00008abc10008def30007gh^^^^^^^^^"
+  "block=16", "abcd efghi"                  => "00009abcd^^^^^^^00010efghi^^^^^^"
+  "block=16,split=never", "abc defgh"       => "00008abc^^^^^^^^00010defgh^^^^^^"
+  "block=16,align=4", "a b"                 => "00006a^^00006b^^"
+  "block=16,sized=yes", "abcdefghi j"       => "001610012abcdefg001130007hi001000006j"
+  "block=18,sized=yes,align=6", "ab"        => "0018^^00007ab^^^^^"
+  "block=16,sized=yes,numbered=yes", "abcd" => "0016000110008abc0014000230006d"
+  "block=9,counts=data", "abcdefghi"        => "10004abcd20004efgh30001i^^^"
 }
 
 test "the blocks are the plain writer's, whatever parts a record comes in" (

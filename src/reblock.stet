@@ -8,6 +8,7 @@ import ./block { Damage, Piece }
 import ./chain { Broken, Chain }
 import ./convention { Convention }
 import ./fault { Fault }
+import ./numbering { Number, Sequence }
 import ./packer { Packer }
 import ./receiver { Receiver }
 import ./summary { Summary }
@@ -24,25 +25,29 @@ pub fn reblock(
   emit: fn([u8]) fails io.Error,
   report: fn(Fault),
 ) -> Summary {
-  var job = Job { receiver, chain: Chain(), packer: Packer(receiver) }
+  var job = Job {
+    sender,
+    receiver,
+    sequence: Sequence(sender.format.notation),
+    chain: Chain(),
+    packer: Packer(receiver),
+  }
+
   var pieces = List<Piece>()
   file_changes.spool_with(spool_folder, spool_memory, (edit spool) => {
-    while input.fill(sender.block_size) > 0 {
+    // This reads as far as the number of the block after.
+    while input.fill(sender.block_size + sender.framing.prefix_size()) > 0 {
       offset = Size(input.position())
       job.summary.input_blocks += 1
 
       // Searching for the next block could mistake a record's data for one.
       size = block.size_of_next(sender, input.buffered()) else {
-        job.report_broken(job.chain.interrupt(:damage), report)
-        job.note(:bad_block_length(offset, skip_rest(edit input)), report)
+        job.interrupt(:bad_block_length(offset, skip_rest(edit input)), report)
         break
       }
 
       bytes = input.buffered().first_items(size)
-      if read_block(sender, size, bytes, edit pieces) is some(damage) {
-        job.report_broken(job.chain.interrupt(:damage), report)
-        job.note(:damaged_block(offset, damage.flaw, offset + damage.offset), report)
-      } else {
+      if job.admit_block(offset, size, input.buffered(), edit pieces, report) {
         for piece in pieces {
           job.take_piece(piece, offset, bytes[piece.start..piece.end], edit spool, emit, report)
         }
@@ -64,20 +69,55 @@ fn skip_rest(edit input: io.Reader) -> Size {
   input.position() - start
 }
 
-fn read_block(sender: Convention, size: Size, bytes: [u8], edit pieces: List<Piece>) -> Damage? {
-  if bytes.size < size { return Damage { flaw: :cut_short, offset: bytes.size } }
-  block.find_pieces(sender, bytes, edit pieces) catch damage { return damage }
-  none
-}
-
 // `record_offset` and `header` are those of the record in the spool.
 type Job {
+  sender: Convention,
   receiver: Receiver,
+  sequence: Sequence,
   chain: Chain,
   packer: Packer,
   record_offset: Size = 0,
   header: List<u8> = [],
   summary: Summary = Summary {},
+}
+
+// Finds a block's pieces, and returns whether they may be used. `bytes` may go on past the block.
+fn Job.admit_block(
+  edit self,
+  offset: Size,
+  size: Size,
+  bytes: [u8],
+  edit pieces: List<Piece>,
+  report: fn(Fault),
+) -> Bool {
+  found = read_block(@sender, size, bytes, edit pieces) catch damage {
+    @sequence.skip_damaged()
+    @interrupt(:damaged_block(offset, damage.flaw, offset + damage.offset), report)
+    return false
+  }
+
+  number = found else return true
+
+  expected = @sequence.expected()
+  order = @sequence.admit(number, block.number_of(@sender, bytes[size..]))
+  if order is not :next {
+    @interrupt(:out_of_sequence(offset, number, expected, order is :stray), report)
+  }
+
+  order is not :stray
+}
+
+// Returns the block's number, if the sender gives it one.
+fn read_block(sender: Convention, size: Size, bytes: [u8], edit pieces: List<Piece>) -> Number? {
+  if bytes.size < size { fail Damage { flaw: :cut_short, offset: bytes.size } }
+  block.find_pieces(sender, bytes[..size], edit pieces)
+  if not sender.framing.is_numbered { return none }
+  number = block.number_of(sender, bytes)
+  if number is none {
+    fail Damage { flaw: :bad_number, offset: sender.framing.number_offset() }
+  }
+
+  number
 }
 
 fn Job.take_piece(
@@ -128,6 +168,12 @@ fn Job.release(edit self, edit spool: Spool, emit: fn([u8]) fails io.Error, repo
   @packer.begin(spool.size, emit)
   var at: Size = 0
   while spool.next(edit at) is some(part) { @packer.add(part, emit) }
+}
+
+// Reports a fault in the blocks, and breaks any chain that would reach across it.
+fn Job.interrupt(edit self, fault: Fault, report: fn(Fault)) {
+  @report_broken(@chain.interrupt(:damage), report)
+  @note(fault, report)
 }
 
 fn Job.report_broken(edit self, found: Broken?, report: fn(Fault)) {

@@ -100,9 +100,9 @@ test "damaged blocks cost just the records that were in them" (
   harm_at = Map.of(harms, ((place, harm)) => (Int(place) % blocks.size, harm))
   var input = List<u8>()
   for index, block in blocks {
-    var bytes = from.encode_block(block)
+    var bytes = from.encode_block(index + 1, block)
     match harm_at.get(index) {
-      some(:wiped) => bytes = from.encode_block([])
+      some(:wiped) => bytes = from.encode_block(index + 1, [])
       some(:scribbled) => bytes[from.first_offset() + 3] = '?'
       none => {}
     }
@@ -125,6 +125,62 @@ test "damaged blocks cost just the records that were in them" (
   })
 
   expect dropped == arrived.sum() - intact.sum(record => record.size)
+}
+
+test "with numbered blocks, lost ones never join two records" (
+  style: Style,
+  to: Style,
+  sizes: List<RecordSize>,
+  places: List<u8>,
+) {
+  from = Style { ..style, is_numbered: true }
+  (records, blocks) = sent(from, sizes)
+  if blocks.is_empty() { return }
+  lost = Set.of(places.map(place => Int(place) % blocks.size))
+  var input = List<u8>()
+  for index, block in blocks {
+    if not lost.has(index) { input.append(from.encode_block(index + 1, block)) }
+  }
+
+  outcome = run(from.settings(), to.settings(), 4, input)
+  intact = survivors(records, blocks, index => lost.has(index))
+  expect outcome.output == to.encode(to.lay_out(4, intact.filter(record => to.accepts(record))))
+
+  // Each gap is reported, at the block that follows it.
+  expect outcome.summary.out_of_sequence
+    == lost.count(index => index + 1 < blocks.size and not lost.has(index + 1))
+}
+
+test "with numbered blocks in any order, what comes out was sent, once and in order" (
+  style: Style,
+  sizes: List<RecordSize>,
+  runs: List<(u8, u8)>,
+) {
+  from = Style { ..style, is_numbered: true }
+  (records, blocks) = sent(from, sizes.map(size => max(size, 1)))
+  if blocks.is_empty() { return }
+  var input = List<u8>()
+  for (place, count) in runs {
+    start = Int(place) % blocks.size
+    for index in start..min(start + Int(count), blocks.size) {
+      input.append(from.encode_block(index + 1, blocks[index]))
+    }
+  }
+
+  var rest = run(from.settings(), "block=200,counts=data,split=never,sized=yes", 0, input).output
+  var next = 0
+  while not rest.is_empty() {
+    end = Int(rest.load_be16(0))
+    var at = 4
+    while at < end {
+      record = copy rest[at + 4..at + 4 + Int(rest.load_be16(at))]
+      expect records[next..].has(record)
+      next += (try records[next..].find(record)) + 1
+      at += 4 + record.size
+    }
+
+    rest.remove_range(0, end)
+  }
 }
 
 const text_12 = "block=12,length=decimal"

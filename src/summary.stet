@@ -17,6 +17,7 @@ pub data Summary {
   output: Space = Space {},
   broken_chains: Size = 0,
   damaged_blocks: Size = 0,
+  out_of_sequence: Size = 0,
   too_long: Size = 0,
 }
 
@@ -26,11 +27,14 @@ pub fn Summary.count(edit self, fault: Fault) {
   match fault {
     :broken_chain(_, _) => @broken_chains += 1
     :damaged_block(_, _, _) | :bad_block_length(_, _) => @damaged_blocks += 1
+    :out_of_sequence(_, _, _, _) => @out_of_sequence += 1
     :too_long(_, _, _) => @too_long += 1
   }
 }
 
-pub fn Summary.has_faults(self) -> Bool { @broken_chains + @damaged_blocks + @too_long > 0 }
+pub fn Summary.has_faults(self) -> Bool {
+  @broken_chains + @damaged_blocks + @out_of_sequence + @too_long > 0
+}
 
 pub fn Summary.text(self) -> Text {
   space = @output
@@ -48,6 +52,7 @@ pub fn Summary.text(self) -> Text {
       + "{space.control_bytes.with_commas()} control, {space.filler_bytes.with_commas()} filler",
     "records: {space.records.with_commas()} written, {space.split_records.with_commas()} split",
     "faults:  {@broken_chains.with_noun("broken chain")}, "
-      + "{@damaged_blocks.with_noun("damaged block")}, {@too_long.with_noun("record")} too long",
+      + "{@damaged_blocks.with_noun("damaged block")}, {@out_of_sequence.with_commas()} out of sequence, "
+      + "{@too_long.with_noun("record")} too long",
   ].join("\n")
 }
