@@ -36,7 +36,8 @@ pub fn number_of(convention: Convention, bytes: [u8]) -> numbering.Number? {
   numbering.read(convention.format.notation, try bytes.slice(offset, offset + field_size))
 }
 
-// Replaces what's in `pieces`, which is passed in so that its memory can be used again.
+// Replaces what's in `pieces`, which is passed in so that its memory can be used again. If
+// the block is an unsized one that's been cut short, it finds the pieces that are complete.
 pub fn find_pieces(convention: Convention, block: [u8], edit pieces: List<Piece>) fails Damage {
   require convention.first_offset() <= block.size <= convention.block_size
 
@@ -46,11 +47,13 @@ pub fn find_pieces(convention: Convention, block: [u8], edit pieces: List<Piece>
 
   pieces.clear()
   format = convention.format
+  is_cut = not convention.framing.is_sized and block.size < convention.block_size
   var offset = convention.first_offset()
   check_filler(convention, block[..offset], convention.framing.prefix_size())
   while format.read(block[offset..]) is some(found) {
     start = offset + format.descriptor_size()
     end = start + found.size
+    if is_cut and block.size < end <= convention.block_size { return }
     if end > block.size { fail Damage { flaw: :overrun, offset } }
     pieces.push(Piece { mark: found.mark, offset, start, end })
 
@@ -59,6 +62,7 @@ pub fn find_pieces(convention: Convention, block: [u8], edit pieces: List<Piece>
     check_filler(convention, block[..offset], end)
   }
 
+  if is_cut and block.size - offset < format.descriptor_size() { return }
   check_filler(convention, block, offset)
 
   // No sender writes such a block, but a wiped one looks like it, and a chain mustn't cross that.

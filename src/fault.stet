@@ -9,6 +9,7 @@ pub type Fault =
   | broken_chain(Broken, header: List<u8>)
   | too_long(offset: Size, size: Size, header: List<u8>)
   | damaged_block(offset: Size, flaw: Flaw, flaw_offset: Size)
+  | unfinished_block(offset: Size, pieces: Size)
   | bad_block_length(offset: Size, bytes_left: Size)
   | out_of_sequence(offset: Size, number: Number, expected: Number, is_dropped: Bool)
 
@@ -32,6 +33,10 @@ pub fn Fault.message(self) -> Text {
     }
     :damaged_block(offset, flaw, flaw_offset) => {
       "byte {offset}: damaged block: {flaw.message}, at byte {flaw_offset}; dropped it"
+    }
+    :unfinished_block(offset, pieces) => {
+      "byte {offset}: damaged block: the input ends inside it, after "
+        + "{pieces.with_noun("complete piece")}; dropped the rest"
     }
     :bad_block_length(offset, bytes_left) => {
       "byte {offset}: damaged block: its length is impossible, so no later block can be found; "

@@ -23,6 +23,8 @@ test "the other faults" {
     == `byte 8: record too long "B2": its 99 bytes don't fit a block, and can't be split; dropped it`
   expect Fault.damaged_block(80, :overrun, 92).message()
     == "byte 80: damaged block: a piece runs past its end, at byte 92; dropped it"
+  expect Fault.unfinished_block(80, 2).message()
+    == "byte 80: damaged block: the input ends inside it, after 2 complete pieces; dropped the rest"
   expect Fault.bad_block_length(80, 1200).message().ends_with("; dropped the last 1,200 bytes")
   expect Fault.out_of_sequence(80, 5, 2, false).message()
     == "byte 80: block out of sequence: it's number 5, and not 2; went on from it"

@@ -51,6 +51,10 @@ pub fn reblock(
         for piece in pieces {
           job.take_piece(piece, offset, bytes[piece.start..piece.end], edit spool, emit, report)
         }
+
+        if bytes.size < size {
+          job.interrupt(:unfinished_block(offset, pieces.size), report)
+        }
       }
 
       input.skip(bytes.size)
@@ -99,7 +103,8 @@ fn Job.admit_block(
   number = found else return true
 
   expected = @sequence.expected()
-  order = @sequence.admit(number, block.number_of(@sender, bytes[size..]))
+  following = if bytes.size > size { block.number_of(@sender, bytes[size..]) } else { none }
+  order = @sequence.admit(number, following)
   if order is not :next {
     @interrupt(:out_of_sequence(offset, number, expected, order is :stray), report)
   }
@@ -109,8 +114,11 @@ fn Job.admit_block(
 
 // Returns the block's number, if the sender gives it one.
 fn read_block(sender: Convention, size: Size, bytes: [u8], edit pieces: List<Piece>) -> Number? {
-  if bytes.size < size { fail Damage { flaw: :cut_short, offset: bytes.size } }
-  block.find_pieces(sender, bytes[..size], edit pieces)
+  // A sized block that seems cut short may have a wrong length instead. It would then take in the
+  // blocks after it, and each of those can look just like a whole record.
+  needed = if sender.framing.is_sized { size } else { sender.first_offset() }
+  if bytes.size < needed { fail Damage { flaw: :cut_short, offset: bytes.size } }
+  block.find_pieces(sender, bytes.first_items(size), edit pieces)
   if not sender.framing.is_numbered { return none }
   number = block.number_of(sender, bytes)
   if number is none {

@@ -183,6 +183,42 @@ test "with numbered blocks in any order, what comes out was sent, once and in or
   }
 }
 
+test "an input that's cut anywhere gives the records before the cut" (
+  from: Style,
+  to: Style,
+  sizes: List<RecordSize>,
+  place: u16,
+) {
+  (records, blocks) = sent(from, sizes)
+  input = from.encode(blocks)
+  cut = Int(place) % (input.size + 1)
+  var complete = 0, start = 0, is_between_blocks = cut == 0
+  for block in blocks {
+    block_end = start + from.encode_block(1, block).size
+    var at = start + from.first_offset()
+    for piece in block {
+      end = at + from.descriptor_size() + piece.data.size
+      needed = if from.is_sized { block_end } else { end }
+      if needed <= cut and piece.mark is :whole | :last { complete += 1 }
+      at = end.round_up(from.alignment)
+    }
+
+    if cut == block_end { is_between_blocks = true }
+    start = block_end
+  }
+
+  outcome = run(from.settings(), to.settings(), 4, input[..cut])
+  kept = records[..complete].filter(record => to.accepts(record))
+  expect outcome.output == to.encode(to.lay_out(4, kept))
+  expect outcome.summary.damaged_blocks == if is_between_blocks { 0 } else { 1 }
+}
+
+test "a block's length that's too great doesn't turn the next block into a record" {
+  input: List<u8> = [0, 99, 0, 0, 0, 5, 0, 0, 'a', 0, 9, 0, 0, 0, 5, 0, 0, 'b']
+  outcome = run("block=200,sized=yes", "block=200", 1, input)
+  expect outcome.output.is_empty() and outcome.faults == [:damaged_block(0, :cut_short, 18)]
+}
+
 const text_12 = "block=12,length=decimal"
 
 test "a length that takes in the next record's bytes spoils its whole block" {

@@ -26,7 +26,8 @@ pub fn Summary.count(edit self, fault: Fault) {
 
   match fault {
     :broken_chain(_, _) => @broken_chains += 1
-    :damaged_block(_, _, _) | :bad_block_length(_, _) => @damaged_blocks += 1
+    :damaged_block(_, _, _) | :unfinished_block(_, _) | :bad_block_length(_, _) =>
+      @damaged_blocks += 1
     :out_of_sequence(_, _, _, _) => @out_of_sequence += 1
     :too_long(_, _, _) => @too_long += 1
   }
