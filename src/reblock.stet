@@ -8,9 +8,10 @@ import ./block { Damage, Piece }
 import ./chain { Broken, Chain }
 import ./convention { Convention }
 import ./fault { Fault }
-import ./numbering { Number, Sequence }
+import ./numbering { Number }
 import ./packer { Packer }
 import ./receiver { Receiver }
+import ./sequence { Sequence }
 import ./summary { Summary }
 
 // Two blocks of the largest size.
