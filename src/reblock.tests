@@ -246,6 +246,12 @@ test "after a block's impossible length, the rest is reported and not guessed at
   expect outcome.summary.input_bytes == input.size and outcome.summary.damaged_blocks == 1
 }
 
+test "a block whose number can't be read is dropped, and still has its place in the sequence" {
+  outcome = run("{text_12},numbered=yes", text_12, 1, "000100006a^^00?200006b^^000300006c^^")
+  expect outcome.output == "00006a00006c".bytes
+  expect outcome.faults == [:damaged_block(12, :bad_number, 12)]
+}
+
 // One record in blocks of 9,000 bytes, which is more than the spool keeps in memory.
 fn long_record(letter: Str, is_finished: Bool) -> Text {
   data = letter.repeat(8_995)
