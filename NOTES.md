@@ -18,3 +18,17 @@
 5. Every block that's written follows the receiver's block size, alignment and length convention.
 6. Whatever is left out is reported, and the space that's reported is the space that was used.
 7. Memory doesn't grow with the file, with a return or with the number of faults.
+
+## Other rules
+- A record that's shorter than the header, or empty, is passed on, and is never split.
+- A header that can't fit an empty output block is refused before anything is read.
+- With `split=never`, a record that can't fit an empty block is reported and left out.
+- `split` means nothing for the input. A sender may split any record anywhere, even in its header.
+- A block that's malformed anywhere, or has no pieces, is dropped whole, and breaks the open chain.
+- A return that lost a middle block is reported as two broken chains, since nothing ties them.
+- If the input ends inside a block, that's a fault. Its complete pieces are kept, unless it's sized.
+- After a sized block whose length is impossible, the rest of the input is reported and dropped.
+- A numbered block is dropped if its number is no later than the last one used, or if the block
+  after it belongs before it. A number that's half the range or more ahead counts as earlier.
+- A fault shows as much of the return's header as arrived, so the report may identify taxpayers.
+- OUTPUT is replaced even if there were faults, and so it may not be the same file as INPUT.
