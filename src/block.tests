@@ -33,9 +33,10 @@ test "zeros are empty records only where a length counts just the data" {
 test "it finds the pieces that the plain writer wrote" (
   style: model.Style,
   sizes: List<model.RecordSize>,
+  cuts: List<model.Cut>,
 ) {
   records = model.records(sizes).filter(record => style.accepts(record))
-  for written in style.lay_out(0, records) {
+  for written in style.lay_out(0, records) + style.scatter(cuts, records) {
     bytes = style.encode_block(1, written)
     found = pieces_of(style.settings(), bytes)
     expect found.map(piece => piece.mark.name) == written.map(piece => piece.mark.name)

@@ -87,6 +87,68 @@ pub fn Style.lay_out(self, header_size: Int, all_records: [List<u8>]) -> List<Bl
   blocks
 }
 
+type CutSize = Int where 0 <= it <= 12
+
+// A sender's choice for one piece: the most data that it has, whether it begins a block, and
+// whether another piece follows even if there's no data left.
+pub data Cut { size: CutSize, begins_block: Bool, goes_on: Bool }
+
+// Deals the records into blocks as a sender may, which is to split them anywhere. It goes through
+// the cuts ten times, and then fills its blocks.
+pub fn Style.scatter(self, cuts: [Cut], all_records: [List<u8>]) -> List<Block> {
+  var blocks = List<Block>(), block = List<Piece>(), turn = 0
+  for record in all_records {
+    var at = 0, is_first = true
+    loop {
+      cut: Cut? = if turn < 10 * cuts.size { cuts[turn % cuts.size] } else { none }
+      turn += 1
+      if not block.is_empty() and (cut?.begins_block == true or not @fits(block, 0)) {
+        blocks.push(block.take())
+      }
+
+      var size = min(record.size - at, cut?.size else record.size)
+      while not @fits(block, size) { size -= 1 }
+      is_last = at + size == record.size and cut?.goes_on != true
+      block.push(Piece { mark: mark_of(is_first, is_last), data: record[at..at + size] })
+      if is_last { break }
+      at += size
+      is_first = false
+    }
+  }
+
+  if not block.is_empty() { blocks.push(block) }
+  blocks
+}
+
+table mark_of(is_first: Bool, is_last: Bool) -> Mark {
+  true  | true  => :whole
+  true  | false => :first
+  false | false => :middle
+  false | true  => :last
+}
+
+test "a scattered record may have empty pieces, and several in one block" {
+  style = Style {
+    notation: :decimal,
+    counts_descriptor: false,
+    alignment: 1,
+    spare: 7,
+    split: :any,
+    is_sized: false,
+    is_numbered: false,
+  }
+
+  empty = Cut { size: 0, begins_block: false, goes_on: false }
+  cuts = [
+    empty,
+    empty,
+    Cut { ..empty, size: 2, goes_on: true },
+    Cut { ..empty, begins_block: true },
+  ]
+  expect style.encode(style.scatter(cuts, ["ab".bytes]))
+    == "100002000020002ab^30000^^^^^^^^^^^^^".bytes
+}
+
 pub fn Style.encode(self, blocks: [Block]) -> List<u8> {
   List.filled_by(blocks.size, index => @encode_block(index + 1, blocks[index])).join([])
 }

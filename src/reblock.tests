@@ -2,7 +2,7 @@
 // records are split.
 import system { FakeDisk }
 import ./convention
-import ./model { Block, HeaderSize, RecordSize, Style }
+import ./model { Block, Cut, HeaderSize, RecordSize, Style }
 
 with Fs, Disk, FileInfo, FileControl = FakeDisk.new()
 
@@ -23,10 +23,11 @@ fn run(from: Str, to: Str, header_size: HeaderSize, input: [u8]) -> Outcome {
   Outcome { output, faults, summary }
 }
 
-// The sender knows nothing of the header, and may split it.
-fn sent(from: Style, sizes: [RecordSize]) -> (List<List<u8>>, List<Block>) {
+// Each test is run with a sender that fills its blocks, and with one that splits anywhere. Neither
+// knows of the header.
+fn sent(from: Style, sizes: [RecordSize], cuts: [Cut]) -> (List<List<u8>>, List<Block>) {
   records = model.records(sizes).filter(record => from.accepts(record))
-  (records, from.lay_out(0, records))
+  (records, if each(true, false) { from.lay_out(0, records) } else { from.scatter(cuts, records) })
 }
 
 test "a sound input gives the plain writer's blocks, and their true totals" (
@@ -34,8 +35,9 @@ test "a sound input gives the plain writer's blocks, and their true totals" (
   to: Style,
   header_size: HeaderSize,
   sizes: List<RecordSize>,
+  cuts: List<Cut>,
 ) {
-  (records, blocks) = sent(from, sizes)
+  (records, blocks) = sent(from, sizes, cuts)
   input = from.encode(blocks)
   outcome = run(from.settings(), to.settings(), header_size, input)
 
@@ -93,9 +95,10 @@ test "damaged blocks cost just the records that were in them" (
   from: Style,
   to: Style,
   sizes: List<RecordSize>,
+  cuts: List<Cut>,
   harms: List<(u8, Harm)>,
 ) {
-  (records, blocks) = sent(from, sizes)
+  (records, blocks) = sent(from, sizes, cuts)
   if blocks.is_empty() { return }
   harm_at = Map.of(harms, ((place, harm)) => (Int(place) % blocks.size, harm))
   var input = List<u8>()
@@ -131,10 +134,11 @@ test "with numbered blocks, lost ones never join two records" (
   style: Style,
   to: Style,
   sizes: List<RecordSize>,
+  cuts: List<Cut>,
   places: List<u8>,
 ) {
   from = Style { ..style, is_numbered: true }
-  (records, blocks) = sent(from, sizes)
+  (records, blocks) = sent(from, sizes, cuts)
   if blocks.is_empty() { return }
   lost = Set.of(places.map(place => Int(place) % blocks.size))
   var input = List<u8>()
@@ -154,10 +158,11 @@ test "with numbered blocks, lost ones never join two records" (
 test "with numbered blocks in any order, what comes out was sent, once and in order" (
   style: Style,
   sizes: List<RecordSize>,
+  cuts: List<Cut>,
   runs: List<(u8, u8)>,
 ) {
   from = Style { ..style, is_numbered: true }
-  (records, blocks) = sent(from, sizes.map(size => max(size, 1)))
+  (records, blocks) = sent(from, sizes.map(size => max(size, 1)), cuts)
   if blocks.is_empty() { return }
   var input = List<u8>()
   for (place, count) in runs {
@@ -187,9 +192,10 @@ test "an input that's cut anywhere gives the records before the cut" (
   from: Style,
   to: Style,
   sizes: List<RecordSize>,
+  cuts: List<Cut>,
   place: u16,
 ) {
-  (records, blocks) = sent(from, sizes)
+  (records, blocks) = sent(from, sizes, cuts)
   input = from.encode(blocks)
   cut = Int(place) % (input.size + 1)
   var complete = 0, start = 0, is_between_blocks = cut == 0
@@ -225,6 +231,24 @@ test "a length that takes in the next record's bytes spoils its whole block" {
   outcome = run("block=20,length=decimal", text_12, 1, "00015aa00008bbbccc^^00006d^^^^^^^^^^^^^^")
   expect outcome.output == "00006d^^^^^^".bytes
   expect outcome.faults == [:damaged_block(0, :stray_bytes, 15)]
+}
+
+test "pieces may be empty, and a block may have several of one record" {
+  input = "100052000520006a^^^^"
+    + "20006b20006c30005^^^"
+    + "100053000510006d^^^^"
+    + "30006e00005^^^^^^^^^"
+  outcome = run("block=20,length=decimal", text_12, 2, input)
+  expect outcome.output == "00008abc^^^^0000500007de00005^^^^^^^".bytes and outcome.faults == []
+}
+
+test "a chain of empty pieces is still reported if it breaks" {
+  outcome = run(text_12, text_12, 2, "1000520005^^00006a30005^")
+  expect outcome.output == "00006a^^^^^^".bytes
+  expect outcome.faults.map(fault => fault.message()) == [
+    "byte 0: broken chain: no last piece before the next record; dropped 2 pieces with 0 bytes",
+    "byte 18: broken chain: no first piece; dropped 1 piece with 0 bytes",
+  ]
 }
 
 test "a broken chain is named by its own header, even one that came in parts" {
