@@ -53,7 +53,7 @@ fn yes_or_no(flag: Bool) -> Str {
   if flag { "yes" } else { "no" }
 }
 
-fn Style.fits(self, block: [Piece], size: Int) -> Bool {
+pub fn Style.fits(self, block: [Piece], size: Int) -> Bool {
   used = block.sum(piece => (@descriptor_size() + piece.data.size).round_up(@alignment))
   @first_offset() + used + @descriptor_size() + size <= @block_size()
 }

@@ -1,8 +1,9 @@
-// Whole runs, compared with the plain writer. They're generated with small blocks, so that most
-// records are split.
+// Whole runs, compared with the plain writer and reader. They're generated with small blocks, so
+// that most records are split.
 import system { FakeDisk }
 import ./convention
 import ./model { Block, Cut, HeaderSize, RecordSize, Style }
+import ./model_reader { Arrival }
 
 with Fs, Disk, FileInfo, FileControl = FakeDisk.new()
 
@@ -155,8 +156,58 @@ test "with numbered blocks, lost ones never join two records" (
     == lost.count(index => index + 1 < blocks.size and not lost.has(index + 1))
 }
 
-test "with numbered blocks in any order, what comes out was sent, once and in order" (
+// Runs the program, and expects just the plain reader's records and faults. Returns the records.
+fn compare(from: Style, to: Style, header_size: HeaderSize, arrivals: [Arrival]) -> List<List<u8>> {
+  var records = List<List<u8>>(), faults = List<Fault>()
+  for finding in model_reader.read(from, arrivals) {
+    match finding {
+      :record(offset, data) => if to.accepts(data) {
+        records.push(data)
+      } else {
+        faults.push(:too_long(offset, data.size, data.first_items(header_size)))
+      }
+      :broken(offset, pieces, ending) => {
+        data = pieces.flat_map(piece => piece.data)
+        has_first = pieces[0].mark is :first
+        broken = Broken {
+          run: chain.Run { offset, has_first, pieces: pieces.size, bytes: data.size },
+          ending: chain.Ending.from_name(ending) else panic("no ending is called {ending}"),
+        }
+
+        faults.push(
+          :broken_chain(broken, data.first_items(if has_first { header_size } else { 0 }))
+        )
+      }
+      :damaged(offset) => faults.push(:damaged_block(offset, :empty, offset))
+      :misplaced(offset, number, expected, is_dropped) =>
+        faults.push(:out_of_sequence(offset, number, expected, is_dropped))
+    }
+  }
+
+  input = model_reader.encode(from, arrivals)
+  outcome = run(from.settings(), to.settings(), header_size, input)
+  expect outcome.output == to.encode(to.lay_out(header_size, records))
+  expect outcome.faults == faults
+  expect outcome.summary == Summary {
+    input_blocks: arrivals.size,
+    input_bytes: input.size,
+    output: summary.Space { ..outcome.summary.output, records: records.size },
+    broken_chains: faults.count(fault => fault is :broken_chain(_, _)),
+    damaged_blocks: faults.count(fault => fault is :damaged_block(_, _, _)),
+    out_of_sequence: faults.count(fault => fault is :out_of_sequence(_, _, _, _)),
+    too_long: faults.count(fault => fault is :too_long(_, _, _)),
+  }
+
+  records
+}
+
+fn arrivals_of(blocks: [Block], start: Int, end: Int) -> List<Arrival> {
+  List.filled_by(end - start, i => Arrival { number: start + i + 1, block: blocks[start + i] })
+}
+
+test "with numbered blocks in any order, the plain reader's records come out, and were sent" (
   style: Style,
+  to: Style,
   sizes: List<RecordSize>,
   cuts: List<Cut>,
   runs: List<(u8, u8)>,
@@ -164,28 +215,101 @@ test "with numbered blocks in any order, what comes out was sent, once and in or
   from = Style { ..style, is_numbered: true }
   (records, blocks) = sent(from, sizes.map(size => max(size, 1)), cuts)
   if blocks.is_empty() { return }
-  var input = List<u8>()
-  for (place, count) in runs {
+  arrivals = runs.flat_map(((place, count)) => {
     start = Int(place) % blocks.size
-    for index in start..min(start + Int(count), blocks.size) {
-      input.append(from.encode_block(index + 1, blocks[index]))
-    }
-  }
+    arrivals_of(blocks, start, min(start + Int(count), blocks.size))
+  })
 
-  var rest = run(from.settings(), "block=200,counts=data,split=never,sized=yes", 0, input).output
+  // Even if the plain reader shared a mistake, no record may be made up, repeated or moved.
   var next = 0
-  while not rest.is_empty() {
-    end = Int(rest.load_be16(0))
-    var at = 4
-    while at < end {
-      record = copy rest[at + 4..at + 4 + Int(rest.load_be16(at))]
-      expect records[next..].has(record)
-      next += (try records[next..].find(record)) + 1
-      at += 4 + record.size
+  for record in compare(from, Style { ..to, split: :any }, 4, arrivals) {
+    expect records[next..].has(record)
+    next += (try records[next..].find(record)) + 1
+  }
+}
+
+test "numbered blocks that are sent again cost only a record that was open at the time" (
+  style: Style,
+  to: Style,
+  sizes: List<RecordSize>,
+  cuts: List<Cut>,
+  place: u8,
+  count: u8,
+) {
+  from = Style { ..style, is_numbered: true }
+  (records, blocks) = sent(from, sizes, cuts)
+  if blocks.is_empty() { return }
+  end = 1 + Int(place) % blocks.size
+  start = end - 1 - Int(count) % end
+  arrivals = arrivals_of(blocks, 0, end) + arrivals_of(blocks, start, blocks.size)
+
+  var intact = copy records
+  pieces = blocks[..end].flat_map(block => block)
+  if pieces[pieces.size - 1].mark is :first | :middle {
+    intact.remove(pieces.count(piece => piece.mark is :whole | :last))
+  }
+
+  expect compare(from, to, 4, arrivals) == intact.filter(record => to.accepts(record))
+}
+
+type Stride = Int where -2 <= it <= 3
+type PieceSize = Int where 0 <= it <= 12
+
+// A block with any marks at all. Its number is one more than the last, or else `stride` more.
+data Jumble { stride: Stride?, pieces: List<(model.Mark, PieceSize)> }
+
+test "whatever the marks and numbers, the records and the report are the plain reader's" (
+  from: Style,
+  to: Style,
+  header_size: HeaderSize,
+  jumbles: List<Jumble>,
+) {
+  var arrivals = List<Arrival>(), number = 0, serial = 0
+  for jumble in jumbles {
+    number = max(number + (jumble.stride else 1), 0)
+    var block = List<model.Piece>()
+    for (mark, size) in jumble.pieces {
+      data = List.filled_by(size, i => u8((serial + i) % 256))
+      serial += size
+      if from.fits(block, size) { block.push(model.Piece { mark, data }) }
     }
 
-    rest.remove_range(0, end)
+    arrivals.push(Arrival { number, block })
   }
+
+  _ = compare(from, to, header_size, arrivals)
+}
+
+test "every order of four numbered blocks is the plain reader's" {
+  style = Style {
+    notation: :decimal,
+    counts_descriptor: true,
+    alignment: 1,
+    spare: 5,
+    split: :any,
+    is_sized: false,
+    is_numbered: true,
+  }
+
+  // The middle blocks each end one record and begin another, so their marks can't tell them apart.
+  blocks = style.lay_out(0, model.records([14, 6, 6, 2]))
+  expect blocks.size == 4
+  expect blocks[1..3].all(block => block.map(piece => piece.mark) == [:last, :first])
+  for order in 0..256 {
+    indexes = [order % 4, order / 4 % 4, order / 16 % 4, order / 64]
+    _ = compare(style, style, 2, indexes.flat_map(i => arrivals_of(blocks, i, i + 1)))
+  }
+}
+
+test "a chain crosses the place where decimal numbers wrap, unless a block is lost there" {
+  start = "400000006a^^800000006b^^999910006c^^"
+  outcome = run("{text_12},numbered=yes", text_12, 1, start + "000020006d^^000130006e^^")
+  expect outcome.output == "00006a00006b00008cde^^^^".bytes and outcome.faults.size == 3
+
+  lost = run("{text_12},numbered=yes", text_12, 1, start + "000130006e^^")
+  expect lost.output == "00006a00006b".bytes
+  expect lost.faults[3..]
+    is [:broken_chain(_, _), :out_of_sequence(36, 1, 0, false), :broken_chain(_, _)]
 }
 
 test "an input that's cut anywhere gives the records before the cut" (
