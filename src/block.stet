@@ -3,13 +3,11 @@
 // A block is checked to its end before any piece is used. A wrong length may only show at the next
 // descriptor, and by then the piece that has it has taken in bytes of another record.
 import ./convention { Convention, field_size }
-import ./descriptor { Descriptor, Length, Mark }
+import ./descriptor { Length }
+import ./layout { Piece, are_all, begins_with, breaks_off, is_described, is_sound }
 import ./numbering
 
 must not panic
-
-// Where in its block a piece's descriptor is, and where its data starts and ends.
-pub data Piece { mark: Mark, offset: Length, start: Length, end: Length }
 
 pub table Flaw | message: Str {
   empty        | "it has no pieces"
@@ -24,6 +22,7 @@ pub data Damage { flaw: Flaw, offset: Length }
 // The size of the block that the bytes begin with, or none if its length is missing or impossible.
 pub fn size_of_next(convention: Convention, bytes: [u8]) -> Length? {
   claim if result is some(size) { 0 < size <= convention.block_size }
+  claim every size: Length { (result == size) == layout.has_size(convention, bytes, size) }
 
   if not convention.framing.is_sized { return convention.block_size }
   size = try convention.format.notation.read_length(try bytes.slice(0, field_size))
@@ -45,12 +44,47 @@ pub fn find_pieces(convention: Convention, block: [u8], edit pieces: List<Piece>
   claim every piece in pieces { is_described(convention, block, piece) }
   claim every i in 1..pieces.size { pieces[i - 1].end <= pieces[i].offset }
 
+  // No piece is skipped, neither between these nor after them.
+  claim begins_with(convention, block, pieces) and are_all(convention, block, pieces)
+
+  // Every sound block is accepted, with just the pieces that were sent.
+  claim every sent: List<Piece> {
+    if is_sound(convention, block, sent) { succeeds and pieces == sent }
+  } by {
+    layout.has_one_reading(convention, block, sent, pieces)
+  }
+
+  // So is what's left of an unsized one, with the pieces that are complete.
+  spec is_partial = not convention.framing.is_sized and block.size < convention.block_size
+  claim every whole: List<u8>, sent: List<Piece> {
+    if is_partial
+        and block.is_prefix_of(whole)
+        and whole.size == convention.block_size
+        and is_sound(convention, whole, sent) {
+      succeeds
+        and pieces.is_prefix_of(sent)
+        and (pieces.size == sent.size or sent[pieces.size].end > block.size)
+    }
+  } by {
+    layout.has_one_reading_if_cut(convention, whole, sent, block, pieces)
+  }
+
+  // Nothing else is accepted.
+  claim succeeds
+    == (is_sound(convention, block, pieces)
+      or (is_partial and breaks_off(convention, block, pieces)))
+
   pieces.clear()
   format = convention.format
   is_cut = not convention.framing.is_sized and block.size < convention.block_size
   var offset = convention.first_offset()
   check_filler(convention, block[..offset], convention.framing.prefix_size())
   while format.read(block[offset..]) is some(found) {
+    invariant begins_with(convention, block, pieces)
+    invariant offset
+      == min(layout.end_of(convention, pieces).round_up(convention.alignment), block.size)
+    invariant layout.is_filler(convention, block, layout.end_of(convention, pieces), offset)
+
     start = offset + format.descriptor_size()
     end = start + found.size
     if is_cut and block.size < end <= convention.block_size { return }
@@ -76,12 +110,4 @@ fn check_filler(convention: Convention, bytes: [u8], from: Length) fails Damage 
   if bytes[from..].find_where(byte => byte != filler) is some(index) {
     fail Damage { flaw: :stray_bytes, offset: from + index }
   }
-}
-
-spec fn is_described(convention: Convention, block: [u8], piece: Piece) -> Bool {
-  piece.offset + convention.format.notation.descriptor_size == piece.start
-    and piece.start <= piece.end <= block.size
-    and convention.format.read(block[piece.offset..]) is some(found)
-    and found.mark == piece.mark
-    and found.size == piece.end - piece.start
 }

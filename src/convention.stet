@@ -43,7 +43,7 @@ pub fn Convention.first_offset(self) -> Length { @framing.first_offset(@alignmen
 pub fn Convention.align(self, offset: Int) -> Int {
   require 0 <= offset <= @block_size
   claim offset <= result <= @block_size and result < offset + @alignment
-  claim result % @alignment == 0
+  claim result % @alignment == 0 and result == offset.round_up(@alignment)
 
   if @alignment == 1 { offset } else { offset.round_up(@alignment) }
 }

@@ -4,10 +4,11 @@
 // taken back. So its data waits in a spool, which moves to a temporary file if it grows large.
 import file_changes { Spool }
 import io
-import ./block { Damage, Piece }
+import ./block { Damage }
 import ./chain { Broken, Chain }
 import ./convention { Convention }
 import ./fault { Fault }
+import ./layout { Piece }
 import ./numbering { Number }
 import ./packer { Packer }
 import ./receiver { Receiver }
