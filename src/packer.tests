@@ -1,4 +1,5 @@
 import ./convention
+import ./descriptor { Length }
 import ./model
 
 type PartSize = Int where 1 <= it <= 200

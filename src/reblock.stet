@@ -65,7 +65,7 @@ pub fn reblock(
 
   job.report_broken(job.chain.interrupt(:end_of_input), report)
   job.packer.finish(emit)
-  Summary { ..job.summary, input_bytes: input.position(), output: job.packer.space }
+  Summary { ..job.summary, input_bytes: input.position(), output: job.packer.writer.space }
 }
 
 // Returns how many bytes were left.
