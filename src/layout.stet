@@ -1,6 +1,7 @@
 // What a sound block is, in the terms that the claims on reading and writing blocks share.
 import ./convention { Convention, field_size }
 import ./descriptor { Length, Mark }
+import ./numbering
 
 part proofs/layout
 
@@ -14,6 +15,15 @@ pub spec fn has_size(convention: Convention, bytes: [u8], size: Int) -> Bool {
     and bytes.size >= field_size
     and convention.format.notation.read_length(bytes[..field_size]) is some(length)
     and length == size
+}
+
+// If blocks are numbered, this one's number is its place in the file, counting from 1.
+pub spec fn has_number(convention: Convention, block: [u8], ordinal: Int) -> Bool {
+  if not convention.framing.is_numbered { return true }
+  (notation, offset) = (convention.format.notation, convention.framing.number_offset())
+  block.size >= offset + field_size
+    and numbering.read(notation, block[offset..offset + field_size]) is some(number)
+    and number == ordinal % numbering.modulus(notation)
 }
 
 // After its prefix, the block has just these pieces, and filler.
@@ -46,6 +56,13 @@ pub spec fn breaks_off(convention: Convention, block: [u8], pieces: [Piece]) -> 
   if block.size < start { return true }
   convention.format.read(block[offset..start]) is some(found)
     and block.size < start + found.size <= convention.block_size
+}
+
+// The pieces' data, joined.
+pub spec fn data_in(block: [u8], pieces: [Piece]) -> [u8] {
+  piece = pieces.last() else return []
+  data = if piece.start <= piece.end <= block.size { block[piece.start..piece.end] } else { [] }
+  data_in(block, pieces[..pieces.size - 1]) + data
 }
 
 // Where the last piece ends, or the prefix if there's none.

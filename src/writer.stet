@@ -2,8 +2,12 @@
 // filling, and leaves it to the caller to say where a record is cut.
 import ./convention { Convention, field_size }
 import ./descriptor { Descriptor, Format, Length, Mark }
+import ./layout { Piece, begins_with, end_of, has_number, has_size, is_sound }
 import ./numbering
 import ./summary { Space }
+
+// The bytes of a block that was passed to `emit`, and the pieces that are in it.
+pub spec data Written { bytes: List<u8>, pieces: List<Piece> }
 
 // `used` includes the room for the prefix, which is written when the block is closed.
 pub type Writer {
@@ -14,6 +18,31 @@ pub type Writer {
   pub readonly next_offset: Length,     // Where the next piece's descriptor would stand.
   pub readonly piece_left: Length = 0,  // The bytes of this piece that are still to be added.
   pub readonly space: Space = Space {},
+  pub readonly written: ProofOnly<List<Written>> = proof_only([]),
+  pub readonly pieces: ProofOnly<List<Piece>> = proof_only([]),  // Those in this block.
+}
+  // Every block that's written follows the convention.
+  claim every i, block in @written { follows(@convention, block, i + 1) }
+  claim @space.blocks == @written.size
+
+  // So does the one that's being filled, as far as it goes.
+  claim begins_with(@convention, @block, @pieces)
+  claim @used + @piece_left == end_of(@convention, @pieces)
+  claim @used + @piece_left <= @convention.block_size and @block.size == @convention.block_size
+  claim if @pieces.last() is some(piece) {
+    @first_offset < piece.start <= @used
+  } else {
+    @piece_left == 0
+  }
+  claim @next_offset == (@used + @piece_left).round_up(@convention.alignment)
+  claim @first_offset == @convention.first_offset()
+
+pub spec fn follows(convention: Convention, block: Written, ordinal: Int) -> Bool {
+  block.bytes.size <= convention.block_size
+    and block.bytes.size % convention.alignment == 0
+    and has_size(convention, block.bytes, block.bytes.size)
+    and has_number(convention, block.bytes, ordinal)
+    and is_sound(convention, block.bytes, block.pieces)
 }
 
 pub fn Writer.new(convention: Convention) -> Writer {
@@ -32,11 +61,19 @@ pub fn Writer.room(self) -> Int {
 }
 
 pub inline fn Writer.open_piece(edit self, mark: Mark, size: Length) {
+  proved require @piece_left == 0, size <= @room()
+  claim @convention == old @convention and @piece_left == size
+
+  spec before = @block
   format = @convention.format
   offset = @next_offset
   start = offset + format.descriptor_size()
   pad(format, edit @block[@used..offset])
   format.write(Descriptor { mark, size }, edit @block[offset..start])
+  proof layout.keeps_pieces(@convention, before, @block, @pieces)
+  @pieces = proof_only(@pieces + [Piece { mark, offset, start, end: start + size }])
+  prove @pieces[..@pieces.size - 1] == old @pieces
+  proof layout.splits_off_last(@convention, @block, @pieces)
 
   @space.records += Int(mark is :whole | :first)
   @space.split_records += Int(mark is :first)
@@ -49,13 +86,23 @@ pub inline fn Writer.open_piece(edit self, mark: Mark, size: Length) {
 }
 
 pub inline fn Writer.add(edit self, bytes: [u8]) {
+  proved require bytes.size <= @piece_left
+  claim @convention == old @convention and @piece_left == old @piece_left - bytes.size
+
+  spec before = @block
   @block[@used..@used + bytes.size].copy_from(bytes)
+  proof layout.keeps_layout(@convention, before, @block, @pieces)
   @used += bytes.size
   @piece_left -= bytes.size
 }
 
 // Passes the block to `emit`, unless it has no pieces, and begins another.
 pub fn Writer.close_block<E>(edit self, emit: fn([u8]) fails E) fails E {
+  proved require @piece_left == 0
+  claim @convention == old @convention and @piece_left == 0
+  claim if succeeds { @pieces == [] and @next_offset == @convention.first_offset() }
+
+  spec before = @block
   to = @convention
   prefix_size = to.framing.prefix_size()
   if @used == prefix_size { return }
@@ -63,7 +110,10 @@ pub fn Writer.close_block<E>(edit self, emit: fn([u8]) fails E) fails E {
   end = if to.framing.is_sized { @next_offset } else { to.block_size }
   pad(to.format, edit @block[@used..end])
   write_prefix(to, @space.blocks + 1, edit @block[..end])
-  emit(@block[..end])
+  proof layout.keeps_pieces(to, before, @block, @pieces)
+  proof layout.keeps_pieces(to, before, @block[..end], @pieces)
+  send(@block[..end], @pieces, edit @written, emit)
+  @pieces = proof_only([])
 
   @space.blocks += 1
   @space.control_bytes += prefix_size
@@ -72,12 +122,28 @@ pub fn Writer.close_block<E>(edit self, emit: fn([u8]) fails E) fails E {
   @next_offset = @first_offset
 }
 
+// Nothing else may call `emit`, since the claims only know of the blocks that are listed here.
+inline fn send<E>(
+  bytes: [u8],
+  pieces: ProofOnly<List<Piece>>,
+  edit written: ProofOnly<List<Written>>,
+  emit: fn([u8]) fails E,
+) fails E {
+  emit(bytes)
+  written = proof_only(written + [Written { bytes, pieces }])
+}
+
 // Most gaps are empty, and testing for that is quicker than the call.
 inline fn pad(format: Format, edit gap: [u8]) {
   if not gap.is_empty() { gap.fill(descriptor.filler(format)) }
 }
 
 fn write_prefix(convention: Convention, ordinal: Size, edit block: [u8]) {
+  proved require convention.first_offset() <= block.size <= convention.block_size
+  claim has_number(convention, block, ordinal)
+  claim if convention.framing.is_sized { has_size(convention, block, block.size) }
+  claim every at in convention.framing.prefix_size()..block.size { block[at] == (old block)[at] }
+
   (framing, notation) = (convention.framing, convention.format.notation)
   if framing.is_sized { notation.write_length(block.size, edit block[..field_size]) }
   if framing.is_numbered {

@@ -53,6 +53,54 @@ pub proof fn has_one_reading_if_cut(
   }
 }
 
+// A change to a block's prefix, or past the end of some pieces, leaves those pieces as they were.
+pub proof fn keeps_pieces(convention: Convention, before: [u8], after: [u8], pieces: [Piece]) {
+  spec end = end_of(convention, pieces)
+
+  require begins_with(convention, before, pieces), end <= before.size, end <= after.size
+  require every at in convention.framing.prefix_size()..end { after[at] == before[at] }
+
+  claim begins_with(convention, after, pieces) and data_in(after, pieces) == data_in(before, pieces)
+  claim end >= convention.framing.prefix_size()
+
+  if pieces.last() is some(piece) {
+    spec earlier = pieces[..pieces.size - 1]
+    splits_off_last(convention, before, pieces)
+    keeps_pieces(convention, before, after, earlier)
+    prove after[piece.offset..piece.start] == before[piece.offset..piece.start]
+    prove after[piece.start..piece.end] == before[piece.start..piece.end]
+    splits_off_last(convention, after, pieces)
+  }
+}
+
+// A change to the last piece's data leaves every piece where it was.
+pub proof fn keeps_layout(convention: Convention, before: [u8], after: [u8], pieces: [Piece]) {
+  spec start = if pieces.last() is some(piece) { piece.start } else { 0 }
+
+  require begins_with(convention, before, pieces), after.size == before.size, start <= before.size
+  require every at in 0..start { after[at] == before[at] }
+
+  claim begins_with(convention, after, pieces)
+
+  if pieces.last() is some(piece) {
+    splits_off_last(convention, before, pieces)
+    keeps_pieces(convention, before, after, pieces[..pieces.size - 1])
+    prove after[piece.offset..piece.start] == before[piece.offset..piece.start]
+    splits_off_last(convention, after, pieces)
+  }
+}
+
+pub proof fn splits_off_last(convention: Convention, block: [u8], pieces: [Piece]) {
+  require pieces.size > 0
+
+  spec earlier = pieces[..pieces.size - 1]
+  claim begins_with(convention, block, pieces)
+    == (begins_with(convention, block, earlier)
+      and is_next(convention, block, end_of(convention, earlier), pieces[pieces.size - 1]))
+
+  prove every i in 0..earlier.size { earlier[..i] == pieces[..i] }
+}
+
 proof fn is_unambiguous(convention: Convention, block: [u8], first: [Piece], all: [Piece]) {
   require begins_with(convention, block, first), begins_with(convention, block, all)
   require are_all(convention, block, all)
