@@ -51,7 +51,7 @@ spec fn Receiver.fits_empty_block(self, size: Int) -> Bool {
   @fits(@convention.first_offset(), size)
 }
 
-spec fn Receiver.allows_split(self, record_size: Int) -> Bool {
+pub spec fn Receiver.allows_split(self, record_size: Int) -> Bool {
   @convention.split == :any or (@convention.split == :long and not @fits_empty_block(record_size))
 }
 

@@ -2,7 +2,7 @@
 // filling, and leaves it to the caller to say where a record is cut.
 import ./convention { Convention, field_size }
 import ./descriptor { Descriptor, Format, Length, Mark }
-import ./layout { Piece, begins_with, end_of, has_number, has_size, is_sound }
+import ./layout { Piece, begins_with, data_in, end_of, has_number, has_size, is_sound }
 import ./numbering
 import ./summary { Space }
 
@@ -20,6 +20,7 @@ pub type Writer {
   pub readonly space: Space = Space {},
   pub readonly written: ProofOnly<List<Written>> = proof_only([]),
   pub readonly pieces: ProofOnly<List<Piece>> = proof_only([]),  // Those in this block.
+  pub readonly added: ProofOnly<List<u8>> = proof_only([]),      // All that `add` was given.
 }
   // Every block that's written follows the convention.
   claim every i, block in @written { follows(@convention, block, i + 1) }
@@ -36,6 +37,17 @@ pub type Writer {
   }
   claim @next_offset == (@used + @piece_left).round_up(@convention.alignment)
   claim @first_offset == @convention.first_offset()
+
+  // The pieces hold just the bytes that were added, in order, and room for the rest of the last.
+  claim data_of(@written) + data_in(@block, @pieces) == @added + @block[@used..@used + @piece_left]
+
+pub spec fn data_of(blocks: [Written]) -> [u8] {
+  blocks.flat_map(block => data_in(block.bytes, block.pieces))
+}
+
+pub spec fn pieces_of(blocks: [Written]) -> [Piece] { blocks.flat_map(block => block.pieces) }
+
+pub spec fn Writer.all_pieces(self) -> [Piece] { pieces_of(@written) + @pieces }
 
 pub spec fn follows(convention: Convention, block: Written, ordinal: Int) -> Bool {
   block.bytes.size <= convention.block_size
@@ -62,7 +74,11 @@ pub fn Writer.room(self) -> Int {
 
 pub inline fn Writer.open_piece(edit self, mark: Mark, size: Length) {
   proved require @piece_left == 0, size <= @room()
-  claim @convention == old @convention and @piece_left == size
+  claim @convention == old @convention and @piece_left == size and @added == old @added
+  spec data_start = old @next_offset + (old @convention).format.notation.descriptor_size
+  claim @all_pieces()
+    == (old self).all_pieces()
+      + [Piece { mark, offset: old @next_offset, start: data_start, end: data_start + size }]
 
   spec before = @block
   format = @convention.format
@@ -88,10 +104,12 @@ pub inline fn Writer.open_piece(edit self, mark: Mark, size: Length) {
 pub inline fn Writer.add(edit self, bytes: [u8]) {
   proved require bytes.size <= @piece_left
   claim @convention == old @convention and @piece_left == old @piece_left - bytes.size
+  claim @added == old @added + bytes and @all_pieces() == (old self).all_pieces()
 
   spec before = @block
   @block[@used..@used + bytes.size].copy_from(bytes)
   proof layout.keeps_layout(@convention, before, @block, @pieces)
+  @added = proof_only(@added + bytes)
   @used += bytes.size
   @piece_left -= bytes.size
 }
@@ -100,6 +118,7 @@ pub inline fn Writer.add(edit self, bytes: [u8]) {
 pub fn Writer.close_block<E>(edit self, emit: fn([u8]) fails E) fails E {
   proved require @piece_left == 0
   claim @convention == old @convention and @piece_left == 0
+  claim @added == old @added and @all_pieces() == (old self).all_pieces()
   claim if succeeds { @pieces == [] and @next_offset == @convention.first_offset() }
 
   spec before = @block

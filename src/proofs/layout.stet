@@ -81,6 +81,10 @@ pub proof fn keeps_layout(convention: Convention, before: [u8], after: [u8], pie
   require every at in 0..start { after[at] == before[at] }
 
   claim begins_with(convention, after, pieces)
+  claim if pieces.last() is some(piece) {
+    data_in(after, pieces)
+      == data_in(before, pieces[..pieces.size - 1]) + after[piece.start..piece.end]
+  }
 
   if pieces.last() is some(piece) {
     splits_off_last(convention, before, pieces)
