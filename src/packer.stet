@@ -4,7 +4,7 @@
 // Each finished block is passed to `emit`.
 import ./layout { Piece }
 import ./receiver { Receiver }
-import ./writer { Writer, data_of, pieces_of }
+import ./writer { Writer, data_of, is_space_of, pieces_of }
 
 pub type Packer {
   pub readonly receiver: Receiver,

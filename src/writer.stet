@@ -24,7 +24,6 @@ pub type Writer {
 }
   // Every block that's written follows the convention.
   claim every i, block in @written { follows(@convention, block, i + 1) }
-  claim @space.blocks == @written.size
 
   // So does the one that's being filled, as far as it goes.
   claim begins_with(@convention, @block, @pieces)
@@ -40,6 +39,30 @@ pub type Writer {
 
   // The pieces hold just the bytes that were added, in order, and room for the rest of the last.
   claim data_of(@written) + data_in(@block, @pieces) == @added + @block[@used..@used + @piece_left]
+
+  // The totals take in the block that's being filled, except for its prefix.
+  claim counts(@space, @convention, @written, pieces_of(@written) + @pieces)
+  claim @space.data_bytes == @added.size + @piece_left
+  claim @space.data_bytes + @space.control_bytes + @space.filler_bytes
+    == size_of(@written) + @used + @piece_left - @convention.framing.prefix_size()
+
+// The totals are just those of the blocks. Filler is whatever is neither data nor control.
+pub spec fn is_space_of(space: Space, convention: Convention, blocks: [Written]) -> Bool {
+  counts(space, convention, blocks, pieces_of(blocks))
+    and space.data_bytes == data_of(blocks).size
+    and space.data_bytes + space.control_bytes + space.filler_bytes == size_of(blocks)
+}
+
+spec fn counts(space: Space, convention: Convention, blocks: [Written], pieces: [Piece]) -> Bool {
+  space.blocks == blocks.size
+    and space.records == pieces.count(piece => piece.mark is :whole | :first)
+    and space.split_records == pieces.count(piece => piece.mark is :first)
+    and space.control_bytes
+      == pieces.size * convention.format.notation.descriptor_size
+        + blocks.size * convention.framing.prefix_size()
+}
+
+spec fn size_of(blocks: [Written]) -> Int { blocks.sum(block => block.bytes.size) }
 
 pub spec fn data_of(blocks: [Written]) -> [u8] {
   blocks.flat_map(block => data_in(block.bytes, block.pieces))
@@ -131,7 +154,14 @@ pub fn Writer.close_block<E>(edit self, emit: fn([u8]) fails E) fails E {
   write_prefix(to, @space.blocks + 1, edit @block[..end])
   proof layout.keeps_pieces(to, before, @block, @pieces)
   proof layout.keeps_pieces(to, before, @block[..end], @pieces)
+  prove follows(to, Written { bytes: @block[..end], pieces: @pieces }, @written.size + 1)
   send(@block[..end], @pieces, edit @written, emit)
+
+  // These steps only shorten the search for the proof.
+  prove pieces_of(@written) == pieces_of(old @written) + @pieces
+  prove data_of(@written) == @added
+  prove size_of(@written) == size_of(old @written) + end
+  prove @written.size * prefix_size == (old @written).size * prefix_size + prefix_size
   @pieces = proof_only([])
 
   @space.blocks += 1
