@@ -21,13 +21,13 @@ pub type Action =
 pub data Step { action: Action, broken: Broken? = none }
 
 // `marks` are those of all the pieces since the input was last interrupted.
-pub type Chain { run: Run? = none, marks: ProofOnly<List<Mark>> = proof_only([]) }
+pub type Chain { run: Run? = none, pub readonly marks: ProofOnly<List<Mark>> = proof_only([]) }
   claim (@run is some(run) and run.has_first) == awaits_last(@marks)
 
 pub fn Chain.new() -> Chain { Chain {} }
 
 // Whether the marks end with a first piece, and then only middle ones.
-spec fn awaits_last(marks: [Mark]) -> Bool {
+pub spec fn awaits_last(marks: [Mark]) -> Bool {
   mark = marks.last() else return false
   mark == :first or (mark == :middle and awaits_last(marks[..marks.size - 1]))
 }
@@ -77,7 +77,7 @@ pub fn Chain.interrupt(edit self, ending: Ending) -> Broken? {
   ended_by(@run.take(), ending)
 }
 
-spec fn Chain.pending_bytes(self) -> Int {
+pub spec fn Chain.pending_bytes(self) -> Int {
   if @run is some(run) { run.bytes } else { 0 }
 }
 

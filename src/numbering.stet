@@ -25,6 +25,7 @@ pub fn write(notation: Notation, ordinal: Size, edit into: [u8]) {
 
 pub fn read(notation: Notation, bytes: [u8]) -> Number? {
   require bytes.size == 4
+  claim if result is some(number) { number < modulus(notation) }
 
   match notation {
     :be16 => Int(bytes.load_be32(0))

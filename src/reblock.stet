@@ -5,7 +5,7 @@
 import file_changes { Spool }
 import io
 import ./block { Damage }
-import ./chain { Broken, Chain }
+import ./chain { Broken, Chain, awaits_last }
 import ./convention { Convention }
 import ./fault { Fault }
 import ./layout { Piece }
@@ -27,45 +27,19 @@ pub fn reblock(
   emit: fn([u8]) fails io.Error,
   report: fn(Fault),
 ) -> Summary {
-  var job = Job {
-    sender,
-    receiver,
-    sequence: Sequence(sender.format.notation),
-    chain: Chain(),
-    packer: Packer(receiver),
-  }
-
-  var pieces = List<Piece>()
   file_changes.spool_with(spool_folder, spool_memory, (edit spool) => {
-    // This reads as far as the number of the block after.
-    while input.fill(sender.block_size + sender.framing.prefix_size()) > 0 {
-      offset = Size(input.position())
-      job.summary.input_blocks += 1
-
-      // Searching for the next block could mistake a record's data for one.
-      size = block.size_of_next(sender, input.buffered()) else {
-        job.interrupt(:bad_block_length(offset, skip_rest(edit input)), report)
-        break
-      }
-
-      bytes = input.buffered().first_items(size)
-      if job.admit_block(offset, size, input.buffered(), edit pieces, report) {
-        for piece in pieces {
-          job.take_piece(piece, offset, bytes[piece.start..piece.end], edit spool, emit, report)
-        }
-
-        if bytes.size < size {
-          job.interrupt(:unfinished_block(offset, pieces.size), report)
-        }
-      }
-
-      input.skip(bytes.size)
+    var job = Job {
+      sender,
+      receiver,
+      sequence: Sequence(sender.format.notation),
+      chain: Chain(),
+      packer: Packer(receiver),
     }
-  })
 
-  job.report_broken(job.chain.interrupt(:end_of_input), report)
-  job.packer.finish(emit)
-  Summary { ..job.summary, input_bytes: input.position(), output: job.packer.writer.space }
+    job.take_input(edit input, edit spool, emit, report)
+    job.packer.finish(emit)
+    Summary { ..job.summary, input_bytes: input.position(), output: job.packer.writer.space }
+  })
 }
 
 // Returns how many bytes were left.
@@ -86,6 +60,58 @@ type Job {
   header: List<u8> = [],
   summary: Summary = Summary {},
 }
+  claim @sequence.notation == @sender.format.notation and @packer.receiver == @receiver
+
+  // The sequence allows for a damaged block's number, so no chain may be open after one.
+  claim @sequence.unread == 0 or @chain.marks == [] or not @sender.framing.is_numbered
+
+// While a chain is open, the spool has as many bytes as its pieces had.
+spec fn Job.is_held_in(self, spool: Spool) -> Bool {
+  not awaits_last(@chain.marks) or spool.size == @chain.pending_bytes()
+}
+
+fn Job.take_input(
+  edit self,
+  edit input: io.Reader,
+  edit spool: Spool,
+  emit: fn([u8]) fails io.Error,
+  report: fn(Fault),
+) {
+  proved require @is_held_in(spool)
+  claim if succeeds { @chain.pending_bytes() == 0 }
+
+  var pieces = List<Piece>()
+
+  // This reads as far as the number of the block after.
+  while input.fill(@sender.block_size + @sender.framing.prefix_size()) > 0 {
+    invariant @is_held_in(spool)
+
+    offset = Size(input.position())
+    @summary.input_blocks += 1
+
+    // Searching for the next block could mistake a record's data for one.
+    size = block.size_of_next(@sender, input.buffered()) else {
+      @interrupt(:bad_block_length(offset, skip_rest(edit input)), report)
+      break
+    }
+
+    bytes = input.buffered().first_items(size)
+    if @admit_block(offset, size, input.buffered(), edit pieces, report) {
+      for piece in pieces {
+        invariant @is_held_in(spool)
+        invariant @sequence.unread == 0 or not @sender.framing.is_numbered
+
+        @take_piece(piece, offset, bytes[piece.start..piece.end], edit spool, emit, report)
+      }
+
+      if bytes.size < size { @interrupt(:unfinished_block(offset, pieces.size), report) }
+    }
+
+    input.skip(bytes.size)
+  }
+
+  @report_broken(@chain.interrupt(:end_of_input), report)
+}
 
 // Finds a block's pieces, and returns whether they may be used. `bytes` may go on past the block.
 fn Job.admit_block(
@@ -96,9 +122,35 @@ fn Job.admit_block(
   edit pieces: List<Piece>,
   report: fn(Fault),
 ) -> Bool {
+  claim identical(@packer, old @packer) and @sender == old @sender
+
+  // None of a block's pieces is lost, unless the block is dropped and that's counted as a fault.
+  claim if result {
+    layout.begins_with(@sender, bytes.first_items(size), pieces)
+      and layout.are_all(@sender, bytes.first_items(size), pieces)
+  } else {
+    @summary.fault_count() > (old @summary).fault_count()
+  }
+
+  // No chain crosses a fault, and without a fault, the chain is left as it was.
+  claim if @summary.fault_count() > (old @summary).fault_count() {
+    @chain.marks == []
+  } else {
+    identical(@chain, old @chain)
+  }
+
+  // With numbers, a chain goes on only into the very next block.
+  claim if @sender.framing.is_numbered and @chain.marks != [] {
+    layout.has_number(@sender, bytes, old @sequence.last + 1)
+  }
+
+  claim if @sender.framing.is_numbered and result {
+    layout.has_number(@sender, bytes, @sequence.last) and @sequence.unread == 0
+  }
+
   found = read_block(@sender, size, bytes, edit pieces) catch damage {
-    @sequence.skip_damaged()
     @interrupt(:damaged_block(offset, damage.flaw, offset + damage.offset), report)
+    @sequence.skip_damaged()
     return false
   }
 
@@ -116,6 +168,16 @@ fn Job.admit_block(
 
 // Returns the block's number, if the sender gives it one.
 fn read_block(sender: Convention, size: Size, bytes: [u8], edit pieces: List<Piece>) -> Number? {
+  claim if succeeds {
+    layout.begins_with(sender, bytes.first_items(size), pieces)
+      and layout.are_all(sender, bytes.first_items(size), pieces)
+  }
+
+  claim if succeeds { (result is not none) == sender.framing.is_numbered }
+  claim if succeeds and result is some(number) {
+    number < numbering.modulus(sender.format.notation) and layout.has_number(sender, bytes, number)
+  }
+
   // A sized block that seems cut short may have a wrong length instead. It would then take in the
   // blocks after it, and each of those can look just like a whole record.
   needed = if sender.framing.is_sized { size } else { sender.first_offset() }
@@ -139,6 +201,30 @@ fn Job.take_piece(
   emit: fn([u8]) fails io.Error,
   report: fn(Fault),
 ) {
+  proved require @is_held_in(spool), @sequence.unread == 0 or not @sender.framing.is_numbered
+  spec ends_chain = piece.mark == :last and awaits_last(old @chain.marks)
+  spec record_size = data.size + if ends_chain { (old @chain).pending_bytes() } else { 0 }
+
+  // Nothing is written but a whole piece, or a chain that this piece completes.
+  claim if piece.mark != :whole and not ends_chain { identical(@packer, old @packer) }
+
+  // Each of those is written once, unless the receiver can't take it, and then it's counted.
+  claim if succeeds and (piece.mark == :whole or ends_chain) {
+    if @receiver.accepts(record_size) {
+      @packer.sizes == old @packer.sizes + [record_size]
+    } else {
+      identical(@packer, old @packer) and @summary.too_long == old @summary.too_long + 1
+    }
+  }
+
+  claim if succeeds and piece.mark == :whole and @receiver.accepts(data.size) {
+    @packer.writer.added == old @packer.writer.added + data
+  }
+
+  claim @chain.marks == old @chain.marks + [piece.mark]
+  claim @sender == old @sender and @sequence == old @sequence
+  claim if succeeds { @is_held_in(spool) }
+
   offset = block_offset + piece.offset
   step = @chain.follow(piece.mark, offset, data.size)
   @report_broken(step.broken, report)
@@ -182,6 +268,9 @@ fn Job.release(edit self, edit spool: Spool, emit: fn([u8]) fails io.Error, repo
 
 // Reports a fault in the blocks, and breaks any chain that would reach across it.
 fn Job.interrupt(edit self, fault: Fault, report: fn(Fault)) {
+  claim @chain.marks == [] and @summary.fault_count() > (old @summary).fault_count()
+  claim identical(self, Job { ..old self, chain: @chain, summary: @summary })
+
   @report_broken(@chain.interrupt(:damage), report)
   @note(fault, report)
 }

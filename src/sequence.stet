@@ -8,9 +8,9 @@ pub type Order =
   | stray   // It isn't to be used, since records could come out twice or out of order.
 
 pub type Sequence {
-  notation: Notation,
+  pub readonly notation: Notation,
   pub readonly last: Number = 0,  // The number of the last block that was used.
-  unread: Size = 0,               // How many blocks since then were too damaged to have a number.
+  pub readonly unread: Size = 0,  // How many blocks since then were too damaged to have a number.
 }
 
 pub fn Sequence.new(notation: Notation) -> Sequence { Sequence { notation } }

@@ -22,7 +22,7 @@ pub data Summary {
 }
 
 pub fn Summary.count(edit self, fault: Fault) {
-  claim @has_faults()
+  claim @has_faults() and @fault_count() == (old self).fault_count() + 1
 
   match fault {
     :broken_chain(_, _) => @broken_chains += 1
@@ -33,7 +33,13 @@ pub fn Summary.count(edit self, fault: Fault) {
   }
 }
 
+pub spec fn Summary.fault_count(self) -> Int {
+  @broken_chains + @damaged_blocks + @out_of_sequence + @too_long
+}
+
 pub fn Summary.has_faults(self) -> Bool {
+  claim result == (@fault_count() > 0)
+
   @broken_chains + @damaged_blocks + @out_of_sequence + @too_long > 0
 }
 
