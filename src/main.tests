@@ -53,6 +53,42 @@ test "a broken chain is reported, and the other records go through" with scenari
   })
 }
 
+test "any kind of fault by itself gives the exit code 1" with scenarios {
+  with_tool(() => {
+    (input, counts) = each(
+      ("000110006a^^", "1 broken chain, 0 damaged blocks, 0 out of sequence, 0 records"),
+      ("0001????????", "0 broken chains, 1 damaged block, 0 out of sequence, 0 records"),
+      ("000200006a^^", "0 broken chains, 0 damaged blocks, 1 out of sequence, 0 records"),
+      ("000100008abc", "0 broken chains, 0 damaged blocks, 0 out of sequence, 1 record"),
+    )
+
+    outcome = run_command(
+      "--from block=12,length=decimal,numbered=yes --to block=6,split=never --header 1 - -",
+      input: input,
+    )
+
+    expect outcome.exit_code == 1 and outcome.stderr.ends_with("faults:  {counts} too long\n")
+    expect outcome.stderr.lines().count(line => line.starts_with("reblock: byte ")) == 1
+  })
+}
+
+test "the header that's given is the one that's kept whole" with scenarios {
+  with_tool(() => {
+    // After the first record, the block has room for 6 bytes of the second.
+    (header_size, start) = each(
+      (6, "00013A1:wages10011B2:div"),
+      (7, "00013A1:wages^^^^^^^^^^^"),
+      (19, "00013A1:wages^^^^^^^^^^^"),
+    )
+
+    outcome = run_command(
+      "--from block=16,length=decimal --to block=24,length=decimal --header {header_size} in -"
+    )
+
+    expect outcome.exit_code == 0 and outcome.stdout.starts_with(start)
+  })
+}
+
 fn refusal(arguments: Str) -> Text {
   outcome = run_command(arguments)
   expect outcome.exit_code == 2 and scenarios.read_file("out") == "old"

@@ -1,5 +1,6 @@
 // Whole runs, compared with the plain writer and reader. They're generated with small blocks, so
 // that most records are split.
+import random
 import system { FakeDisk }
 import ./convention
 import ./model { Block, Cut, HeaderSize, RecordSize, Style }
@@ -301,6 +302,16 @@ test "every order of four numbered blocks is the plain reader's" {
   }
 }
 
+test "the next block's number is seen even if a read ends just before it" {
+  // The first read is of 4 KB.
+  blocks = ["000100006a", "000300006c", "000200006b"]
+  size = each(2048, 4096)
+  input = blocks.map(block => block.pad_end(size, '^')).join("")
+  outcome = run("block={size},length=decimal,numbered=yes", text_12, 1, input)
+  expect outcome.output == "00006a00006b".bytes
+  expect outcome.faults == [:out_of_sequence(size, 3, 2, true)]
+}
+
 test "a chain crosses the place where decimal numbers wrap, unless a block is lost there" {
   start = "400000006a^^800000006b^^999910006c^^"
   outcome = run("{text_12},numbered=yes", text_12, 1, start + "000020006d^^000130006e^^")
@@ -322,25 +333,38 @@ test "an input that's cut anywhere gives the records before the cut" (
   (records, blocks) = sent(from, sizes, cuts)
   input = from.encode(blocks)
   cut = Int(place) % (input.size + 1)
-  var complete = 0, start = 0, is_between_blocks = cut == 0
+  var complete = 0, start = 0, expected = List<Fault>()
   for block in blocks {
     block_end = start + from.encode_block(1, block).size
-    var at = start + from.first_offset()
+    var at = start + from.first_offset(), pieces = 0
     for piece in block {
       end = at + from.descriptor_size() + piece.data.size
       needed = if from.is_sized { block_end } else { end }
       if needed <= cut and piece.mark is :whole | :last { complete += 1 }
+      if end <= cut { pieces += 1 }
       at = end.round_up(from.alignment)
     }
 
-    if cut == block_end { is_between_blocks = true }
+    if start < cut < block_end { expected.push(cut_fault(from, start, cut, pieces)) }
     start = block_end
   }
 
   outcome = run(from.settings(), to.settings(), 4, input[..cut])
   kept = records[..complete].filter(record => to.accepts(record))
   expect outcome.output == to.encode(to.lay_out(4, kept))
-  expect outcome.summary.damaged_blocks == if is_between_blocks { 0 } else { 1 }
+  expect outcome.summary.damaged_blocks == expected.size
+  expect outcome.faults.filter(fault => fault is not :broken_chain(_, _) | :too_long(_, _, _))
+    == expected
+}
+
+// The fault for a block that's cut short after this many complete pieces.
+fn cut_fault(style: Style, start: Size, cut: Size, pieces: Size) -> Fault {
+  if style.is_sized and cut - start < 4 { return :bad_block_length(start, cut - start) }
+  if style.is_sized or cut - start < style.first_offset() {
+    return :damaged_block(start, :cut_short, cut)
+  }
+
+  :unfinished_block(start, pieces)
 }
 
 test "a block's length that's too great doesn't turn the next block into a record" {
@@ -414,4 +438,20 @@ test "a long chain that breaks leaves nothing behind" {
   expect outcome.output == (long_record("a", true) + long_record("c", true)).bytes
   expect outcome.summary.broken_chains == 1
   expect Fs.files.keys() == ["in"]
+}
+
+test "long records come back from blocks of any size, each with its own bytes" {
+  // The second is shorter than the first, whose bytes are still in the spool's file.
+  var rng = random.new(1), input = List<u8>()
+  for middles in [20, 15, 0] {
+    for mark in "1{"2".repeat(middles)}3".chars {
+      input.extend("{mark}9000")
+      input.append(List.filled_by(8_995, _ => u8(rng.below(256))))
+    }
+  }
+
+  other = "block={each(255, 256, 6000, 32_768, 65_535)},length={each("be16", "le16")},sized=yes"
+  there = run(text_9000, other, 2, input)
+  back = run(other, text_9000, 2, there.output)
+  expect back.output == input and there.faults == [] and back.faults == []
 }
