@@ -80,6 +80,7 @@ pub fn find_pieces(convention: Convention, block: [u8], edit pieces: List<Piece>
   var offset = convention.first_offset()
   check_filler(convention, block[..offset], convention.framing.prefix_size())
   while format.read(block[offset..]) is some(found) {
+    // The pieces so far are the block's first ones, and only filler has been passed since then.
     invariant begins_with(convention, block, pieces)
     invariant offset
       == min(layout.end_of(convention, pieces).round_up(convention.alignment), block.size)

@@ -73,9 +73,9 @@ pub fn Packer.add<E>(edit self, bytes: [u8], emit: fn([u8]) fails E) fails E {
 
   var rest = bytes
   while rest.size > @writer.piece_left {
-    invariant @record_left - rest.size == old @record_left - bytes.size
+    // Each byte has either been added or is still in `rest`.
     invariant @writer.added + rest == old @writer.added + bytes
-    invariant @receiver == old @receiver and @sizes == old @sizes
+    invariant @record_left - rest.size == old @record_left - bytes.size
 
     size = @writer.piece_left
     @copy_in(rest[..size])

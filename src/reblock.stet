@@ -84,8 +84,6 @@ fn Job.take_input(
 
   // This reads as far as the number of the block after.
   while input.fill(@sender.block_size + @sender.framing.prefix_size()) > 0 {
-    invariant @is_held_in(spool)
-
     offset = Size(input.position())
     @summary.input_blocks += 1
 
@@ -98,9 +96,6 @@ fn Job.take_input(
     bytes = input.buffered().first_items(size)
     if @admit_block(offset, size, input.buffered(), edit pieces, report) {
       for piece in pieces {
-        invariant @is_held_in(spool)
-        invariant @sequence.unread == 0 or not @sender.framing.is_numbered
-
         @take_piece(piece, offset, bytes[piece.start..piece.end], edit spool, emit, report)
       }
 

@@ -111,8 +111,6 @@ pub inline fn Writer.open_piece(edit self, mark: Mark, size: Length) {
   format.write(Descriptor { mark, size }, edit @block[offset..start])
   proof layout.keeps_pieces(@convention, before, @block, @pieces)
   @pieces = proof_only(@pieces + [Piece { mark, offset, start, end: start + size }])
-  prove @pieces[..@pieces.size - 1] == old @pieces
-  proof layout.splits_off_last(@convention, @block, @pieces)
 
   @space.records += Int(mark is :whole | :first)
   @space.split_records += Int(mark is :first)
