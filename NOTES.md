@@ -8,6 +8,9 @@
 - **What if a lost block leaves a chain that looks sound?** If it held the last piece of one return
   and the first of the next, the marks around it still read first, last. No reader can see that from
   marks alone, so rule 2 then holds only if the sender numbers its blocks.
+- **Is a return intact if a repeated block comes between its pieces?** It's taken not to be, and is
+  reported as broken. The repeat could be the start of another file, whose later numbers would then
+  seem to go on with this return.
 
 ## Rules that must always hold
 1. Every return that arrives intact comes out once, byte for byte and in order, unless the receiver
@@ -29,6 +32,7 @@
 - If the input ends inside a block, that's a fault. Its complete pieces are kept, unless it's sized.
 - After a sized block whose length is impossible, the rest of the input is reported and dropped.
 - A numbered block is dropped if its number is no later than the last one used, or if the block
-  after it belongs before it. A number that's half the range or more ahead counts as earlier.
+  after it has a number between those two. A number that's half the range or more ahead counts as
+  earlier. A block that's out of sequence breaks the open chain, whether or not it's dropped.
 - A fault shows as much of the return's header as arrived, so the report may identify taxpayers.
 - OUTPUT is replaced even if there were faults, and so it may not be the same file as INPUT.

@@ -58,28 +58,62 @@ and `block=2048,length=decimal` on ANSI's format S.
 
 **Some damage can't be seen.** There's no checksum, so changes that leave a well-formed file go
 unnoticed. In particular, if a lost block held the end of one return and the start of the next, only
-`numbered=yes` on the input shows that the pieces on either side don't belong together.
+`numbered=yes` on the input shows that the pieces on either side don't belong together. Even
+that misses a loss of exactly 10,000 blocks, or a multiple of it, if the numbers are decimal.
 
 ## What's proved
-- The choice of where a record starts and is first cut: one that fits the current block stays whole.
-  One is split only if the receiver allows it, and then its first piece has the whole header and
-  fills the block.
-- Pieces count as a record exactly when their marks are whole, or else first, any middles and last
-  with no reported interruption. Every other piece's bytes are counted in one broken chain.
+**Reading a block** (src/block.stet, in the terms of src/layout.stet)
+- The search for a block's pieces accepts every sound block, and finds just the pieces that were
+  sent. In an unsized block that's cut short, it finds those that are complete. It accepts nothing
+  else, and no bytes can make it panic.
 - A descriptor, a block's length and a block's number read back as they were written, and filler
   never reads as a descriptor.
-- No bytes can make the code that finds a block's pieces panic. The pieces that it finds are as
-  their descriptors say, lie inside the block and don't overlap.
-- The numbered blocks that are used count up, and one is taken as the next only if its number says
-  so, or damage came before it.
 
-## What's only tested
-Moving the bytes is only tested: that the packer follows those choices, that every sound block is
-accepted, that each fault interrupts the chain, and that the totals are right. The tests compare
-whole runs with a plain writer, on generated conventions and records, with blocks that are damaged,
-lost, repeated or cut short. Others kill the command or fail its disk as it saves, and a script
-takes a record of 260 MB through three conventions.
+**Choosing the records** (src/chain.stet, src/sequence.stet and src/reblock.stet)
+- Pieces count as a record exactly when their marks are whole, or else first, any middles and last
+  with no interruption. Every other piece's bytes are counted in one broken chain.
+- No other piece sends anything to the packer. A record goes to it once, with its true size, unless
+  the receiver can't take it, and then it's counted as too long. One that came whole goes with its
+  own bytes.
+- A block that's dropped as damaged or out of sequence is counted as a fault, and breaks the open
+  chain. With numbered blocks, a chain goes on only into the block with the very next number, and
+  the blocks that are used count up.
 
-Speed and memory were measured by hand, on files of 1 GB. A run took from 0.3 s with records of
-about 10 KB to 1.4 s with records of about 60 bytes, not counting the output's disk. It never
-used more than 2 MB, even with records of 5 MB.
+**Writing blocks** (src/packer.stet and src/writer.stet), for a run in which no write fails
+- Joining the pieces in the written blocks gives the records that the packer was given, byte for
+  byte and in order. Each is marked whole, or else first, any middles and last.
+- A record is split only if the receiver allows it and it would run over the end of the block that
+  it begins in. Its first piece then has the whole header.
+- Every block has the receiver's size, alignment, lengths, filler and number, and is sound.
+- The totals of blocks, records, splits, data, control and filler are those of the written blocks.
+
+## Where the proofs stop
+They're about those steps, and not about a whole run. These jobs are only tested:
+- Cutting the input into blocks, and handing on each piece of each sound block. That includes
+  breaking the chain at an impossible length or a block that's cut short, and keeping a block whose
+  number is ahead but in order.
+- Keeping the bytes of a record that came in pieces, until its last one arrives. Only their number
+  is proved.
+- Getting the blocks into OUTPUT. The proofs take a block as written once `send` in src/writer.stet
+  has passed it on.
+- The command line, the exit code and the report, including the input's totals, what each fault
+  says and how the totals are printed.
+- That the formats are those in the table above. The claims and the code share their definitions of
+  a descriptor's bytes, the filler, the prefix's size and where numbers wrap, and also the rounding
+  to an alignment, which is assumed not to overflow.
+- That memory doesn't grow.
+
+It's checked at run time that the packer gets all of one record's bytes before the next begins.
+
+## How it's tested
+Whole runs are compared with a plain writer and a plain reader, on generated conventions and records.
+One sender fills its blocks, and another splits anywhere, even into empty pieces. Blocks are damaged,
+lost, repeated, moved or cut short, or have any marks and numbers at all. Other tests kill the command
+or fail its disk as it saves, and test/large.py takes a record of 260 MB through three conventions.
+
+test/memory.py fails if the program grows by more than 4 MB on a record or a broken chain of 65 MB,
+on millions of pieces or on half a million faults. It needs Linux's /proc, and is skipped without it.
+By hand, none of those runs used more than 2 MB.
+
+Speed was measured by hand, on files of 1 GB. A run took from 0.3 s with records of about 10 KB to
+1.4 s with records of about 60 bytes, not counting the output's disk.
