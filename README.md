@@ -72,9 +72,8 @@ that misses a loss of exactly 10,000 blocks, or a multiple of it, if the numbers
 **Choosing the records** (src/chain.stet, src/sequence.stet and src/reblock.stet)
 - Pieces count as a record exactly when their marks are whole, or else first, any middles and last
   with no interruption. Every other piece's bytes are counted in one broken chain.
-- No other piece sends anything to the packer. A record goes to it once, with its true size, unless
-  the receiver can't take it, and then it's counted as too long. One that came whole goes with its
-  own bytes.
+- Only such a record goes to the packer. It goes once, with its true size, unless the receiver can't
+  take it, and then it's counted as too long. One that came whole goes with its own bytes.
 - A block that's dropped as damaged or out of sequence is counted as a fault, and breaks the open
   chain. With numbered blocks, a chain goes on only into the block with the very next number, and
   the blocks that are used count up.
