@@ -28,5 +28,7 @@ expect_exit 1 reblock broken out
 grep -qF 'broken chain "B2:"' err
 
 expect_exit 2 reblock in in
+expect_exit 2 reblock - broken < broken
+head -c 32 in | cmp - broken
 expect_exit 3 reblock missing out
 expect_exit 3 reblock in - > /dev/full
