@@ -35,4 +35,5 @@
   after it has a number between those two. A number that's half the range or more ahead counts as
   earlier. A block that's out of sequence breaks the open chain, whether or not it's dropped.
 - A fault shows as much of the return's header as arrived, so the report may identify taxpayers.
-- OUTPUT is replaced even if there were faults, and so it may not be the same file as INPUT.
+- OUTPUT is replaced even if there were faults, and so it may not be the same file as INPUT, even
+  by way of `-` and a redirection. The program can't see this in `cat FILE | reblock … - FILE`.

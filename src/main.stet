@@ -53,9 +53,7 @@ fn run(options: Options) -> Summary {
   (input, output) = (options.input.path(), options.output.path())
 
   // The input is the only copy of whatever gets dropped.
-  if input is some(source) and output is some(target) and io.is_same_file(source, target) {
-    fail invalid("OUTPUT is the same file as INPUT")
-  }
+  if are_one_file(input, output) { fail invalid("OUTPUT is the same file as INPUT") }
 
   var reader = io.reader_or_stdin(input), totals = Summary {}
   io.save_or_print(output, emit => {
@@ -65,6 +63,17 @@ fn run(options: Options) -> Summary {
   })
 
   totals
+}
+
+// A missing path stands for a standard stream, which the shell may have redirected to a file.
+fn are_one_file(input: Path?, output: Path?) -> Bool {
+  source = io.stat(input else "/dev/stdin") else return false
+  target = io.stat(output else "/dev/stdout") else return false
+
+  // A terminal or a socket is often both streams, and what's written to it replaces nothing.
+  has_stream = input is none or output is none
+  if has_stream and source.kind is :char_device | :socket { return false }
+  source.is_same_file(target)
 }
 
 fn parse_convention(option: Str, settings: Str) -> Convention {
