@@ -32,3 +32,6 @@ expect_exit 2 reblock - broken < broken
 head -c 32 in | cmp - broken
 expect_exit 3 reblock missing out
 expect_exit 3 reblock in - > /dev/full
+
+# The report is the only list of the returns that were dropped.
+expect_exit 3 eval 'reblock broken out 2> /dev/full'
