@@ -1,4 +1,5 @@
 // These tests run the real main on a simulated machine.
+import unix { Stderr }
 import server/scenarios { CommandResult, check_all_or_nothing, run_command }
 
 // The records are "A1:wages", "B2:dividends+rent" and "C3:".
@@ -69,6 +70,18 @@ test "any kind of fault by itself gives the exit code 1" with scenarios {
 
     expect outcome.exit_code == 1 and outcome.stderr.ends_with("faults:  {counts} too long\n")
     expect outcome.stderr.lines().count(line => line.starts_with("reblock: byte ")) == 1
+  })
+}
+
+test "whichever part of the report is lost, the exit code is 3" with scenarios {
+  with_tool(() => {
+    // Each fault is one write, and the totals are another.
+    faults = each(0..=3)
+    for _ in 0..each(0..=faults) { Stderr.write.answer_next(:done) }
+    Stderr.write.answer_next(:failed(:full))
+
+    outcome = run_command("{to_24} - out", input: sample + "?".repeat(16 * faults))
+    expect outcome.exit_code == 3 and scenarios.read_file("out") == sample_in_24
   })
 }
 
