@@ -37,3 +37,4 @@
 - A fault shows as much of the return's header as arrived, so the report may identify taxpayers.
 - OUTPUT is replaced even if there were faults, and so it may not be the same file as INPUT, even
   by way of `-` and a redirection. The program can't see this in `cat FILE | reblock … - FILE`.
+- If part of the report can't be written, the run goes on and writes OUTPUT, but exits with 3.

@@ -2,6 +2,7 @@
 import cli
 import io
 import system
+import unix { Stderr }
 import ./convention { Convention }
 import ./descriptor { Length }
 import ./reblock
@@ -34,20 +35,29 @@ Options is cli.Cli {
   output as "OUTPUT"
 }
 
+// The report is the only list of what was dropped, so a run that loses any of it has failed.
+type Report { is_whole: Bool = true }
+
+fn Report.print(edit self, text: Str) {
+  if Stderr.write("{text}\n") is :failed(_) { @is_whole = false }
+}
+
 fn main() -> u8 {
   options = cli.read<Options>("reblock") catch e { return cli.report(e) }
-  totals = run(options) catch failure {
+  var report = Report {}
+  totals = run(options, edit report) catch failure {
     return match failure {
       cli.Error(e) => cli.report(e)
       io.Error(e) => io.report(3, "reblock: {e}")
     }
   }
 
-  io.print_error(totals.text())
+  report.print(totals.text())
+  if not report.is_whole { return 3 }
   if totals.has_faults() { 1 } else { 0 }
 }
 
-fn run(options: Options) -> Summary {
+fn run(options: Options, edit report: Report) -> Summary {
   sender = parse_convention("--from", options.from)
   receiver = parse_receiver(options)
   (input, output) = (options.input.path(), options.output.path())
@@ -58,7 +68,7 @@ fn run(options: Options) -> Summary {
   var reader = io.reader_or_stdin(input), totals = Summary {}
   io.save_or_print(output, emit => {
     totals = reblock.reblock(edit reader, sender, receiver, io.temp_folder(), emit, fault => {
-      io.print_error("reblock: {fault.message()}")
+      report.print("reblock: {fault.message()}")
     })
   })
 
