@@ -23,6 +23,7 @@ pub data Step { action: Action, broken: Broken? = none }
 // `marks` are those of all the pieces since the input was last interrupted.
 pub type Chain { run: Run? = none, pub readonly marks: ProofOnly<List<Mark>> = proof_only([]) }
   claim (@run is some(run) and run.has_first) == awaits_last(@marks)
+  claim (@run is not none) == is_open(@marks)
 
 pub fn Chain.new() -> Chain { Chain {} }
 
@@ -30,6 +31,14 @@ pub fn Chain.new() -> Chain { Chain {} }
 pub spec fn awaits_last(marks: [Mark]) -> Bool {
   mark = marks.last() else return false
   mark == :first or (mark == :middle and awaits_last(marks[..marks.size - 1]))
+}
+
+// Whether the marks stop in the middle of a record, with or without its first piece.
+pub spec fn is_open(marks: [Mark]) -> Bool { marks.last() is some(:first | :middle) }
+
+// Whether a piece with this mark cuts off an open chain, or ends one that has no first piece.
+pub spec fn shows_break(marks: [Mark], mark: Mark) -> Bool {
+  (mark is :whole | :first and is_open(marks)) or (mark is :last and not awaits_last(marks))
 }
 
 pub fn Chain.follow(edit self, mark: Mark, offset: Size, size: Length) -> Step {
@@ -40,6 +49,9 @@ pub fn Chain.follow(edit self, mark: Mark, offset: Size, size: Length) -> Step {
   claim (result.action == :start) == (mark == :first)
   claim (result.action == :append) == (mark == :middle and awaits_last(old @marks))
   claim (result.action == :finish) == (mark == :last and awaits_last(old @marks))
+
+  // Every other chain is given as broken, even if its pieces are empty.
+  claim (result.broken is not none) == shows_break(old @marks, mark)
 
   // No byte goes missing without a report, and none is reported twice.
   claim old @pending_bytes() + size
@@ -71,6 +83,7 @@ pub fn Chain.follow(edit self, mark: Mark, offset: Size, size: Length) -> Step {
 // Call this wherever pieces may be missing, so that no chain reaches across.
 pub fn Chain.interrupt(edit self, ending: Ending) -> Broken? {
   claim @marks == [] and @pending_bytes() == 0
+  claim (result is not none) == is_open(old @marks)
   claim old @pending_bytes() == if result is some(broken) { broken.run.bytes } else { 0 }
 
   @marks = proof_only([])

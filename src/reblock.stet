@@ -5,7 +5,7 @@
 import file_changes { Spool }
 import io
 import ./block { Damage }
-import ./chain { Broken, Chain, awaits_last }
+import ./chain { Broken, Chain, awaits_last, is_open, shows_break }
 import ./convention { Convention }
 import ./fault { Fault }
 import ./layout { Piece }
@@ -134,6 +134,10 @@ fn Job.admit_block(
     identical(@chain, old @chain)
   }
 
+  // A chain that a fault breaks is counted too.
+  claim @summary.broken_chains
+    == old @summary.broken_chains + Int(is_open(old @chain.marks) and @chain.marks == [])
+
   // With numbers, a chain goes on only into the very next block.
   claim if @sender.framing.is_numbered and @chain.marks != [] {
     layout.has_number(@sender, bytes, old @sequence.last + 1)
@@ -216,6 +220,10 @@ fn Job.take_piece(
     @packer.writer.added == old @packer.writer.added + data
   }
 
+  // Each chain that turns out to be broken is counted, and no other.
+  claim @summary.broken_chains
+    == old @summary.broken_chains + Int(shows_break(old @chain.marks, piece.mark))
+
   claim @chain.marks == old @chain.marks + [piece.mark]
   claim @sender == old @sender and @sequence == old @sequence
   claim if succeeds { @is_held_in(spool) }
@@ -264,6 +272,10 @@ fn Job.release(edit self, edit spool: Spool, emit: fn([u8]) fails io.Error, repo
 // Reports a fault in the blocks, and breaks any chain that would reach across it.
 fn Job.interrupt(edit self, fault: Fault, report: fn(Fault)) {
   claim @chain.marks == [] and @summary.fault_count() > (old @summary).fault_count()
+  claim if fault is not :broken_chain(_, _) {
+    @summary.broken_chains == old @summary.broken_chains + Int(is_open(old @chain.marks))
+  }
+
   claim identical(self, Job { ..old self, chain: @chain, summary: @summary })
 
   @report_broken(@chain.interrupt(:damage), report)
@@ -271,6 +283,8 @@ fn Job.interrupt(edit self, fault: Fault, report: fn(Fault)) {
 }
 
 fn Job.report_broken(edit self, found: Broken?, report: fn(Fault)) {
+  claim @summary.broken_chains == old @summary.broken_chains + Int(found is not none)
+
   broken = found else return
   @note(:broken_chain(broken, if broken.run.has_first { @header } else { [] }), report)
 }

@@ -23,6 +23,7 @@ pub data Summary {
 
 pub fn Summary.count(edit self, fault: Fault) {
   claim @has_faults() and @fault_count() == (old self).fault_count() + 1
+  claim @broken_chains == old @broken_chains + Int(fault is :broken_chain(_, _))
 
   match fault {
     :broken_chain(_, _) => @broken_chains += 1
