@@ -259,6 +259,15 @@ fn Job.hold(edit self, data: [u8], edit spool: Spool) {
 }
 
 fn Job.release(edit self, edit spool: Spool, emit: fn([u8]) fails io.Error, report: fn(Fault)) {
+  claim @summary.broken_chains == old @summary.broken_chains
+  claim if succeeds and @receiver.accepts(old spool.size) {
+    @packer.sizes == old @packer.sizes + [old spool.size]
+  }
+
+  claim if not @receiver.accepts(old spool.size) {
+    identical(@packer, old @packer) and @summary.too_long == old @summary.too_long + 1
+  }
+
   if not @receiver.accepts(spool.size) {
     @note(:too_long(@record_offset, spool.size, @header), report)
     return
