@@ -7,7 +7,18 @@
   user has to give N, since a default that was too small would split headers without a word.
 - **What if a lost block leaves a chain that looks sound?** If it held the last piece of one return
   and the first of the next, the marks around it still read first, last. No reader can see that from
-  marks alone, so rule 2 then holds only if the sender numbers its blocks.
+  marks alone, so rule 2 then holds only if the sender numbers its blocks. The same goes for a block
+  that's repeated or moved. Should a run without numbers warn of that?
+- **Should the block before a damaged one be trusted?** It is, for the sake of rule 1. But if it lost
+  bytes, as in a short read from a tape, it ends with the start of the next block, and may still look
+  sound. A return is then written with another's bytes, against rule 2, even with numbers. Dropping
+  such a block would cost intact returns whenever the next one is simply damaged.
+- **Can a return be empty, or shorter than its header?** It's taken that it can. So with binary
+  lengths and `counts=data`, a block of zeros is passed on as empty records, with no fault.
+- **What should happen when the numbers go back and stay there?** The blocks are dropped and reported
+  until they pass the last number used, so that no return comes out twice. That loses intact returns,
+  against rule 1, if two numbered files are joined, if two blocks in a row come early, or if about
+  5,000 or more blocks with decimal numbers are lost. Going on from the lower number would keep them.
 - **Is a return intact if a repeated block comes between its pieces?** It's taken not to be, and is
   reported as broken. The repeat could be the start of another file, whose later numbers would then
   seem to go on with this return.
@@ -38,3 +49,5 @@
 - OUTPUT is replaced even if there were faults, and so it may not be the same file as INPUT, even
   by way of `-` and a redirection. The program can't see this in `cat FILE | reblock … - FILE`.
 - If part of the report can't be written, the run goes on and writes OUTPUT, but exits with 3.
+- If INPUT grows during a run, it's read only as far as the size that it had at the start.
+- A run that's killed may leave part of its output in a hidden file beside OUTPUT, until the next.

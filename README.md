@@ -56,10 +56,19 @@ and `block=2048,length=decimal` on ANSI's format S.
 | Block's number, which wraps to 0 | 4 bytes | 4 digits |
 | Filler | 0x00, or 0xff with `counts=data` | `^` |
 
-**Some damage can't be seen.** There's no checksum, so changes that leave a well-formed file go
-unnoticed. In particular, if a lost block held the end of one return and the start of the next, only
-`numbered=yes` on the input shows that the pieces on either side don't belong together. Even
-that misses a loss of exactly 10,000 blocks, or a multiple of it, if the numbers are decimal.
+## Damage that can get through
+There's no checksum, so a block that looks sound is trusted.
+- **Without `numbered=yes` on the input,** a block that's lost, repeated or moved can go unnoticed,
+  and can join pieces of different returns. That's usual if the sender fills its blocks.
+- **Even with numbers,** blocks that are lost from the end of the file go unnoticed, unless that
+  breaks a chain.
+- **If bytes are missing inside a block,** it takes in the start of the next one, and may still look
+  sound, even with numbers. Only what follows is reported. So don't trust the last return that was
+  written before a damaged block.
+- **Bytes that were wiped to zeros** can pass for filler in a binary convention, or for empty
+  records with `counts=data`. The returns that were there are then lost with no report.
+- **Decimal numbers** wrap at 10,000. So a loss or a repeat of exactly that many blocks, or a
+  multiple, goes unnoticed. A repeat of over 5,000 is reported as a gap, and is written again.
 
 ## What's proved
 **Reading a block** (src/block.stet, in the terms of src/layout.stet)
@@ -71,12 +80,12 @@ that misses a loss of exactly 10,000 blocks, or a multiple of it, if the numbers
 
 **Choosing the records** (src/chain.stet, src/sequence.stet and src/reblock.stet)
 - Pieces count as a record exactly when their marks are whole, or else first, any middles and last
-  with no interruption. Every other piece's bytes are counted in one broken chain.
+  with no interruption. A chain that a piece or a dropped block shows to be broken is counted once.
 - Only such a record goes to the packer. It goes once, with its true size, unless the receiver can't
   take it, and then it's counted as too long. One that came whole goes with its own bytes.
 - A block that's dropped as damaged or out of sequence is counted as a fault, and breaks the open
   chain. With numbered blocks, a chain goes on only into the block with the very next number, and
-  the blocks that are used count up.
+  the blocks that are used count up, allowing for the numbers to wrap.
 
 **Writing blocks** (src/packer.stet and src/writer.stet), for a run in which no write fails
 - Joining the pieces in the written blocks gives the records that the packer was given, byte for
@@ -89,14 +98,15 @@ that misses a loss of exactly 10,000 blocks, or a multiple of it, if the numbers
 ## Where the proofs stop
 They're about those steps, and not about a whole run. These jobs are only tested:
 - Cutting the input into blocks, and handing on each piece of each sound block. That includes
-  breaking the chain at an impossible length or a block that's cut short, and keeping a block whose
-  number is ahead but in order.
+  breaking and counting the chain at an impossible length, a block that's cut short or the end of
+  the input, and keeping a block whose number is ahead but in order.
 - Keeping the bytes of a record that came in pieces, until its last one arrives. Only their number
   is proved.
+- Filling each block, so that a record has no more pieces than it needs.
 - Getting the blocks into OUTPUT. The proofs take a block as written once `send` in src/writer.stet
   has passed it on.
-- The command line, the exit code and the report, including the input's totals, what each fault
-  says and how the totals are printed.
+- The command line, the exit code and the report, including the input's totals, that each fault is
+  printed, what it says and how the totals are printed.
 - That the formats are those in the table above. The claims and the code share their definitions of
   a descriptor's bytes, the filler, the prefix's size and where numbers wrap, and also the rounding
   to an alignment, which is assumed not to overflow.
@@ -109,6 +119,7 @@ Whole runs are compared with a plain writer and a plain reader, on generated con
 One sender fills its blocks, and another splits anywhere, even into empty pieces. Blocks are damaged,
 lost, repeated, moved or cut short, or have any marks and numbers at all. Other tests kill the command
 or fail its disk as it saves, and test/large.py takes a record of 260 MB through three conventions.
+test/same_file.py gives one file as both INPUT and OUTPUT, by names, links and redirections.
 
 test/memory.py fails if the program grows by more than 4 MB on a record or a broken chain of 65 MB,
 on millions of pieces or on half a million faults. It needs Linux's /proc, and is skipped without it.
