@@ -73,6 +73,44 @@ test "any kind of fault by itself gives the exit code 1" with scenarios {
   })
 }
 
+// Expects a run with faults to write `output` in blocks of 24 bytes, and to report `remark`.
+fn expect_salvage(from: Str, input: Str, output: Str, remark: Str) {
+  outcome = run_command("--from {from} --to block=24,length=decimal --header 3 - -", input: input)
+
+  expect outcome.stdout == output
+  expect outcome.exit_code == 1 and outcome.stderr.contains(remark)
+}
+
+const text_24 = "block=24,length=decimal"
+
+test "a block that lost its second half gives no return" with scenarios {
+  with_tool(() => {
+    expect_salvage("{text_24},numbered=yes", "000100020A1:000200020B2:dividends900", "", "A1:")
+  })
+}
+
+test "only the last return before a malformed block is held back" with scenarios {
+  with_tool(() => {
+    input = "00010A1:xx00010B2:yy^^^^X0010C3:zz^^^^^^^^^^^^^^00010D4:ww^^^^^^^^^^^^^^"
+    expect_salvage(text_24, input, "00010A1:xx00010D4:ww^^^^", "B2:")
+  })
+}
+
+test "a block that's cut short after a complete piece holds nothing back" with scenarios {
+  with_tool(() => {
+    input = "00010A1:xx00010B2:yy^^^^00010C3:zz00012D4:w"
+    output = "00010A1:xx00010B2:yy^^^^00010C3:zz^^^^^^^^^^^^^^"
+    expect_salvage(text_24, input, output, "0 broken chains")
+  })
+}
+
+test "a lost byte doesn't make a return of the end of the file" with scenarios {
+  with_tool(() => {
+    input = "00007A1:wage10007B2:div20019dends-and-interest=30001200007C3:rent^^^^^^"
+    expect_salvage("{text_24},counts=data", input, "00012A1:wage^^^^^^^^^^^^", "2 damaged blocks")
+  })
+}
+
 test "whichever part of the report is lost, the exit code is 3" with scenarios {
   with_tool(() => {
     // Each fault is one write, and the totals are another.
