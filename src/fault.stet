@@ -7,11 +7,17 @@ import ./numbering { Number }
 // `offset` is a place in the input, and `header` is as much of the record's header as arrived.
 pub type Fault =
   | broken_chain(Broken, header: List<u8>)
+  | held_back(offset: Size, size: Size, header: List<u8>)  // It may have another record's bytes.
   | too_long(offset: Size, size: Size, header: List<u8>)
   | damaged_block(offset: Size, flaw: Flaw, flaw_offset: Size)
   | unfinished_block(offset: Size, pieces: Size)
   | bad_block_length(offset: Size, bytes_left: Size)
   | out_of_sequence(offset: Size, number: Number, expected: Number, is_dropped: Bool)
+
+// Whether it counts as a broken chain in the totals.
+pub spec fn Fault.is_broken_chain(self) -> Bool {
+  self is :broken_chain(_, _) | :held_back(_, _, _)
+}
 
 pub fn Fault.message(self) -> Text {
   match self {
@@ -26,6 +32,10 @@ pub fn Fault.message(self) -> Text {
 
       "byte {run.offset}: broken chain{named(header)}: {lack}; dropped "
         + "{run.pieces.with_noun("piece")} with {run.bytes.with_noun("byte")}"
+    }
+    :held_back(offset, size, header) => {
+      "byte {offset}: broken chain{named(header)}: held back, since it ends its block and the "
+        + "next is damaged or cut short; dropped {size.with_noun("byte")}"
     }
     :too_long(offset, size, header) => {
       "byte {offset}: record too long{named(header)}: its {size.with_commas()} bytes don't fit a block, and "

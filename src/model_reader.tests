@@ -8,21 +8,27 @@ pub data Arrival { number: Int, block: Block }
 // An offset is a place in the input.
 pub type Finding =
   | record(offset: Int, data: List<u8>)
+  | held_back(offset: Int, data: List<u8>)
   | broken(offset: Int, pieces: List<Piece>, ending: Text)
-  | damaged(offset: Int)
+  | damaged(offset: Int, flaw: Text, flaw_offset: Int)
+  | unfinished(offset: Int, pieces: Int)
+  | no_length(offset: Int, bytes_left: Int)
   | misplaced(offset: Int, number: Int, expected: Int, is_dropped: Bool)
 
-type Item = piece(offset: Int, Piece) | fault(Finding)
+// `doubt` stands where a block begins that's damaged or cut short, and gives no piece.
+type Item = piece(offset: Int, Piece) | fault(Finding) | doubt
 
 pub fn encode(style: Style, arrivals: [Arrival]) -> List<u8> {
   arrivals.flat_map(arrival => style.encode_block(arrival.number, arrival.block))
 }
 
-pub fn read(style: Style, arrivals: [Arrival]) -> List<Finding> {
-  items = usable_items(style, arrivals)
+// The input ends after `size` bytes, which may be inside its last block, if that has pieces.
+pub fn read(style: Style, arrivals: [Arrival], size: Int) -> List<Finding> {
+  items = usable_items(style, arrivals, size)
   var findings = List<Finding>(), at = 0
   while at < items.size {
     match items[at] {
+      :doubt => at += 1
       :fault(finding) => {
         findings.push(finding)
         at += 1
@@ -40,37 +46,71 @@ pub fn read(style: Style, arrivals: [Arrival]) -> List<Finding> {
 
 // The pieces of the blocks that may be used, with each fault in the blocks at its place among them.
 // The numbers in tests are too small to wrap.
-fn usable_items(style: Style, arrivals: [Arrival]) -> List<Item> {
-  var items = List<Item>(), end = 0, last = 0, damaged = 0
+fn usable_items(style: Style, arrivals: [Arrival], size: Int) -> List<Item> {
+  var items = List<Item>(), end = 0, last = 0, damaged = 0, follows_damage = false
   for i, Arrival { number, block } in arrivals {
     offset = end
     end += style.encode_block(number, block).size
-    if block.is_empty() {
-      items.push(:fault(:damaged(offset)))
+    is_cut = size < end
+    if damage_in(style, block, offset, size, is_cut, follows_damage) is some(finding) {
+      items.append([:doubt, :fault(finding)])
       damaged += 1
+      follows_damage = true
       continue
     }
 
-    if style.is_numbered {
-      is_dropped =
-        number <= last or (arrivals.get(i + 1) is some(after) and last < after.number < number)
-      if is_dropped or number > last + damaged + 1 {
-        items.push(:fault(:misplaced(offset, number, last + 1, is_dropped)))
-      }
-
-      if is_dropped { continue }
-      last = number
-      damaged = 0
+    follows_damage = false
+    pieces = complete_pieces(style, block, offset, size)
+    following: Int? = if size >= end + style.prefix_size() {
+      arrivals.get(i + 1)?.number
+    } else {
+      none
     }
 
-    var at = offset + style.first_offset()
-    for piece in block {
-      items.push(:piece(at, piece))
-      at += (style.descriptor_size() + piece.data.size).round_up(style.alignment)
+    is_dropped =
+      style.is_numbered and (number <= last or (following is some(after) and last < after < number))
+    if is_cut and (is_dropped or pieces.is_empty()) { items.push(:doubt) }
+    if is_dropped or (style.is_numbered and number > last + damaged + 1) {
+      items.push(:fault(:misplaced(offset, number, last + 1, is_dropped)))
     }
+
+    if is_dropped { continue }
+    last = number
+    damaged = 0
+    for (at, piece) in pieces { items.push(:piece(at, piece)) }
+    if is_cut { items.push(:fault(:unfinished(offset, pieces.size))) }
   }
 
   items
+}
+
+// Why the block at this offset is dropped whole as damaged, if it is.
+fn damage_in(
+  style: Style,
+  block: [Piece],
+  offset: Int,
+  size: Int,
+  is_cut: Bool,
+  follows_damage: Bool,
+) -> Finding? {
+  if style.is_sized and size < offset + 4 { return :no_length(offset, size - offset) }
+  if is_cut and (style.is_sized or follows_damage or size < offset + style.first_offset()) {
+    return :damaged(offset, "cut_short", size)
+  }
+
+  if block.is_empty() { :damaged(offset, "empty", offset) } else { none }
+}
+
+// The block's pieces that are within the input's size, each with its offset.
+fn complete_pieces(style: Style, block: [Piece], offset: Int, size: Int) -> List<(Int, Piece)> {
+  var pieces = List<(Int, Piece)>(), at = offset + style.first_offset()
+  for piece in block {
+    length = style.descriptor_size() + piece.data.size
+    if at + length <= size { pieces.push((at, piece)) }
+    at += length.round_up(style.alignment)
+  }
+
+  pieces
 }
 
 fn chain_from(first: Piece, rest: [Item]) -> List<Piece> {
@@ -88,13 +128,18 @@ fn chain_from(first: Piece, rest: [Item]) -> List<Piece> {
 fn judge(offset: Int, pieces: [Piece], rest: [Item]) -> Finding {
   is_ended = pieces[pieces.size - 1].mark is :whole | :last
   if is_ended and pieces[0].mark is :whole | :first {
-    return :record(offset, pieces.flat_map(piece => piece.data))
+    data = pieces.flat_map(piece => piece.data)
+    return if rest.first() is some(:doubt) {
+      :held_back(offset, data)
+    } else {
+      :record(offset, data)
+    }
   }
 
   if is_ended { return :broken(offset, pieces, "last_piece") }
   ending = match rest.first() {
     some(:piece(_, _)) => "next_record"
-    some(:fault(_)) => "damage"
+    some(:fault(_) | :doubt) => "damage"
     none => "end_of_input"
   }
 

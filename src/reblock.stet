@@ -281,7 +281,7 @@ fn Job.release(edit self, edit spool: Spool, emit: fn([u8]) fails io.Error, repo
 // Reports a fault in the blocks, and breaks any chain that would reach across it.
 fn Job.interrupt(edit self, fault: Fault, report: fn(Fault)) {
   claim @chain.marks == [] and @summary.fault_count() > (old @summary).fault_count()
-  claim if fault is not :broken_chain(_, _) {
+  claim if not fault.is_broken_chain() {
     @summary.broken_chains == old @summary.broken_chains + Int(is_open(old @chain.marks))
   }
 

@@ -132,6 +132,42 @@ test "damaged blocks cost just the records that were in them" (
   expect dropped == arrived.sum() - intact.sum(record => record.size)
 }
 
+type BlockCount = Int where 1 <= it <= 3
+
+// Each record fills its blocks with a letter of its own, so no data can pass for a descriptor.
+test "whatever data a block loses, the records before it come out, and none that wasn't sent" (
+  style: Style,
+  counts: List<BlockCount>,
+  place: u8,
+  amount: u8,
+) {
+  from = Style { ..style, split: :any }
+  room = from.block_size() - from.first_offset() - from.descriptor_size()
+  records = List.filled_by(counts.size, n => List.filled(counts[n] * room, u8('a' + n % 26)))
+  blocks = from.lay_out(0, records)
+
+  // What the last block loses can't be told from a cut at the end of the input.
+  if blocks.size < 2 { return }
+  harmed = Int(place) % (blocks.size - 1)
+  end = (harmed + 1) * from.block_size()
+  var input = from.encode(blocks)
+  input.remove_range(end - 1 - Int(amount) % room, end)
+
+  // Each record fills its blocks in the output too, so it can be looked for by itself.
+  outcome = run(from.settings(), "block={room + 5},length=decimal", 4, input)
+  expect outcome.summary.damaged_blocks > 0
+  var rest = outcome.output[..]
+  for n, record in records {
+    count = counts[n]
+    marks = if count == 1 { "0" } else { "1{"2".repeat(count - 2)}3" }
+    written = marks.bytes.flat_map(mark => concat([[mark], (room + 5).zero_pad(4), record[..room]]))
+    if counts[..n + 1].sum() <= harmed { expect rest.starts_with(written) }
+    rest = rest.strip_prefix(written) else rest
+  }
+
+  expect rest.is_empty()
+}
+
 test "with numbered blocks, lost ones never join two records" (
   style: Style,
   to: Style,
@@ -158,15 +194,26 @@ test "with numbered blocks, lost ones never join two records" (
 }
 
 // Runs the program, and expects just the plain reader's records and faults. Returns the records.
-fn compare(from: Style, to: Style, header_size: HeaderSize, arrivals: [Arrival]) -> List<List<u8>> {
+// The last block lacks its final `missing` bytes.
+fn compare(
+  from: Style,
+  to: Style,
+  header_size: HeaderSize,
+  arrivals: [Arrival],
+  missing: Int = 0,
+) -> List<List<u8>> {
+  var input = model_reader.encode(from, arrivals)
+  input.truncate(input.size - missing)
   var records = List<List<u8>>(), faults = List<Fault>()
-  for finding in model_reader.read(from, arrivals) {
+  for finding in model_reader.read(from, arrivals, input.size) {
     match finding {
       :record(offset, data) => if to.accepts(data) {
         records.push(data)
       } else {
         faults.push(:too_long(offset, data.size, data.first_items(header_size)))
       }
+      :held_back(offset, data) =>
+        faults.push(:held_back(offset, data.size, data.first_items(header_size)))
       :broken(offset, pieces, ending) => {
         data = pieces.flat_map(piece => piece.data)
         has_first = pieces[0].mark is :first
@@ -179,13 +226,17 @@ fn compare(from: Style, to: Style, header_size: HeaderSize, arrivals: [Arrival])
           :broken_chain(broken, data.first_items(if has_first { header_size } else { 0 }))
         )
       }
-      :damaged(offset) => faults.push(:damaged_block(offset, :empty, offset))
+      :damaged(offset, name, flaw_offset) => {
+        flaw = block.Flaw.from_name(name) else panic("no flaw is called {name}")
+        faults.push(:damaged_block(offset, flaw, flaw_offset))
+      }
+      :unfinished(offset, pieces) => faults.push(:unfinished_block(offset, pieces))
+      :no_length(offset, bytes_left) => faults.push(:bad_block_length(offset, bytes_left))
       :misplaced(offset, number, expected, is_dropped) =>
         faults.push(:out_of_sequence(offset, number, expected, is_dropped))
     }
   }
 
-  input = model_reader.encode(from, arrivals)
   outcome = run(from.settings(), to.settings(), header_size, input)
   expect outcome.output == to.encode(to.lay_out(header_size, records))
   expect outcome.faults == faults
@@ -193,8 +244,10 @@ fn compare(from: Style, to: Style, header_size: HeaderSize, arrivals: [Arrival])
     input_blocks: arrivals.size,
     input_bytes: input.size,
     output: summary.Space { ..outcome.summary.output, records: records.size },
-    broken_chains: faults.count(fault => fault is :broken_chain(_, _)),
-    damaged_blocks: faults.count(fault => fault is :damaged_block(_, _, _)),
+    broken_chains: faults.count(fault => fault is :broken_chain(_, _) | :held_back(_, _, _)),
+    damaged_blocks: faults.count(fault => {
+      fault is :damaged_block(_, _, _) | :unfinished_block(_, _) | :bad_block_length(_, _)
+    }),
     out_of_sequence: faults.count(fault => fault is :out_of_sequence(_, _, _, _)),
     too_long: faults.count(fault => fault is :too_long(_, _, _)),
   }
@@ -259,11 +312,12 @@ type PieceSize = Int where 0 <= it <= 12
 // A block with any marks at all. Its number is one more than the last, or else `stride` more.
 data Jumble { stride: Stride?, pieces: List<(model.Mark, PieceSize)> }
 
-test "whatever the marks and numbers, the records and the report are the plain reader's" (
+test "whatever the marks, numbers and end, the records and the report are the plain reader's" (
   from: Style,
   to: Style,
   header_size: HeaderSize,
   jumbles: List<Jumble>,
+  place: u8,
 ) {
   var arrivals = List<Arrival>(), number = 0, serial = 0
   for jumble in jumbles {
@@ -279,6 +333,13 @@ test "whatever the marks and numbers, the records and the report are the plain r
   }
 
   _ = compare(from, to, header_size, arrivals)
+
+  // Each block in turn is the last, and is cut short.
+  for i, Arrival { block, .. } in arrivals {
+    if block.is_empty() { continue }
+    missing = 1 + Int(place) % (from.encode_block(1, block).size - 1)
+    _ = compare(from, to, header_size, arrivals[..i + 1], missing)
+  }
 }
 
 test "every order of four numbered blocks is the plain reader's" {

@@ -23,10 +23,10 @@ pub data Summary {
 
 pub fn Summary.count(edit self, fault: Fault) {
   claim @has_faults() and @fault_count() == (old self).fault_count() + 1
-  claim @broken_chains == old @broken_chains + Int(fault is :broken_chain(_, _))
+  claim @broken_chains == old @broken_chains + Int(fault.is_broken_chain())
 
   match fault {
-    :broken_chain(_, _) => @broken_chains += 1
+    :broken_chain(_, _) | :held_back(_, _, _) => @broken_chains += 1
     :damaged_block(_, _, _) | :unfinished_block(_, _) | :bad_block_length(_, _) =>
       @damaged_blocks += 1
     :out_of_sequence(_, _, _, _) => @out_of_sequence += 1
