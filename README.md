@@ -56,15 +56,35 @@ and `block=2048,length=decimal` on ANSI's format S.
 | Block's number, which wraps to 0 | 4 bytes | 4 digits |
 | Filler | 0x00, or 0xff with `counts=data` | `^` |
 
+## Returns that are left out for safety
+A block that lost bytes takes in the start of the next one, and may still look sound. The damage
+only shows in what follows. So there are two exceptions to the rule that intact returns come out:
+- **A return that ends its block is held back** if the very next block is malformed, has an
+  impossible length, or is cut short with no complete piece to keep. It's reported with its header,
+  as a broken chain. A next block that's only out of sequence, or the end of the input, holds
+  nothing back. This costs up to one return, of any length, for each run of damaged blocks, and that
+  return was intact unless its block did lose bytes.
+- **A block that's cut short, and directly follows a damaged one, is dropped whole.** This costs the
+  returns that ended in it, once in a file. They're reported only as a damaged block.
+
+Run numbered files one at a time, and don't join them. Blocks whose numbers go back are reported and
+dropped until they pass the last number used, so that no return comes out twice. The same happens
+if two blocks in a row come early, or about 5,000 or more with decimal numbers are lost.
+
 ## Damage that can get through
 There's no checksum, so a block that looks sound is trusted.
 - **Without `numbered=yes` on the input,** a block that's lost, repeated or moved can go unnoticed,
   and can join pieces of different returns. That's usual if the sender fills its blocks.
 - **Even with numbers,** blocks that are lost from the end of the file go unnoticed, unless that
   breaks a chain.
-- **If bytes are missing inside a block,** it takes in the start of the next one, and may still look
-  sound, even with numbers. Only what follows is reported. So don't trust the last return that was
-  written before a damaged block.
+- **If bytes are missing inside a block,** a false return can still be written, even with numbers:
+  - if the next block happens to look sound from where it now begins, or to have a complete piece
+    before the input ends. That's so if just a block's worth of bytes was lost, and there may then
+    be no fault at all.
+  - if the harmed return isn't its block's last piece, and the bytes after it still read as pieces.
+  - if the loss is in the file's last block, where a return can take in the filler or the piece after
+    it. That block is reported as cut short, but its complete pieces are kept.
+  - if a later block, which is shifted too, happens to look sound.
 - **Bytes that were wiped to zeros** can pass for filler in a binary convention, or for empty
   records with `counts=data`. The returns that were there are then lost with no report.
 - **Decimal numbers** wrap at 10,000. So a loss or a repeat of exactly that many blocks, or a

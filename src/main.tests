@@ -118,7 +118,7 @@ test "whichever part of the report is lost, the exit code is 3" with scenarios {
     for _ in 0..each(0..=faults) { Stderr.write.answer_next(:done) }
     Stderr.write.answer_next(:failed(:full))
 
-    outcome = run_command("{to_24} - out", input: sample + "?".repeat(16 * faults))
+    outcome = run_command("{to_24} - out", input: "?".repeat(16 * faults) + sample)
     expect outcome.exit_code == 3 and scenarios.read_file("out") == sample_in_24
   })
 }

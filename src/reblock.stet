@@ -80,49 +80,76 @@ fn Job.take_input(
   proved require @is_held_in(spool)
   claim if succeeds { @chain.pending_bytes() == 0 }
 
-  var pieces = List<Piece>()
+  var pieces = List<Piece>(), follows_damage = false
+
+  // A block stays at the front of the buffer, and its last piece waits, until the next is read.
+  var previous_size: Size = 0, waiting: Piece? = none
 
   // This reads as far as the number of the block after.
-  while input.fill(@sender.block_size + @sender.framing.prefix_size()) > 0 {
-    offset = Size(input.position())
+  reach = @sender.block_size + @sender.framing.prefix_size()
+  while input.fill(previous_size + reach) > previous_size {
+    (previous, bytes) = (input.buffered()[..previous_size], input.buffered()[previous_size..])
+    offset = Size(input.position() + previous_size)
     @summary.input_blocks += 1
 
     // Searching for the next block could mistake a record's data for one.
-    size = block.size_of_next(@sender, input.buffered()) else {
-      @interrupt(:bad_block_length(offset, skip_rest(edit input)), report)
-      break
+    size = block.size_of_next(@sender, bytes) else break
+    is_cut = bytes.size < size
+    reading = read_block(@sender, size, bytes, follows_damage, edit pieces)
+    if waiting.take() is some(piece) {
+      is_suspect = @casts_doubt(reading, is_cut, pieces)
+      @take_piece(piece, input.position(), previous, is_suspect, edit spool, emit, report)
     }
 
-    bytes = input.buffered().first_items(size)
-    if @admit_block(offset, size, input.buffered(), edit pieces, report) {
+    if @admit_block(offset, size, bytes, reading, report) {
+      if not is_cut { waiting = pieces.pop() }
       for piece in pieces {
-        @take_piece(piece, offset, bytes[piece.start..piece.end], edit spool, emit, report)
+        @take_piece(piece, offset, bytes, false, edit spool, emit, report)
       }
 
-      if bytes.size < size { @interrupt(:unfinished_block(offset, pieces.size), report) }
+      if is_cut { @interrupt(:unfinished_block(offset, pieces.size), report) }
     }
 
-    input.skip(bytes.size)
+    follows_damage = reading is :damaged(_)
+    input.skip(replace(edit previous_size, min(size, bytes.size)))
+  }
+
+  has_bad_length = input.buffered().size > previous_size
+  if waiting is some(piece) {
+    @take_piece(piece, input.position(), input.buffered(), has_bad_length, edit spool, emit, report)
+  }
+
+  input.skip(previous_size)
+  if has_bad_length {
+    offset = Size(input.position())
+    @interrupt(:bad_block_length(offset, skip_rest(edit input)), report)
   }
 
   @report_broken(@chain.interrupt(:end_of_input), report)
 }
 
-// Finds a block's pieces, and returns whether they may be used. `bytes` may go on past the block.
+// Whether this block suggests that the one before it lost bytes. That one would have taken in the
+// start of this one, and may still look sound.
+inline fn Job.casts_doubt(self, reading: Reading, is_cut: Bool, pieces: [Piece]) -> Bool {
+  :readable(found) = reading else return true
+  is_cut and (pieces.is_empty() or (found is some(number) and @sequence.is_behind(number)))
+}
+
+// Returns whether a block's pieces may be used. `bytes` may go on past the block.
 fn Job.admit_block(
   edit self,
   offset: Size,
   size: Size,
   bytes: [u8],
-  edit pieces: List<Piece>,
+  reading: Reading,
   report: fn(Fault),
 ) -> Bool {
+  proved require reading.has_number_of(@sender, bytes)
   claim identical(@packer, old @packer) and @sender == old @sender
 
   // None of a block's pieces is lost, unless the block is dropped and that's counted as a fault.
   claim if result {
-    layout.begins_with(@sender, bytes.first_items(size), pieces)
-      and layout.are_all(@sender, bytes.first_items(size), pieces)
+    reading is :readable(_)
   } else {
     @summary.fault_count() > (old @summary).fault_count()
   }
@@ -147,13 +174,13 @@ fn Job.admit_block(
     layout.has_number(@sender, bytes, @sequence.last) and @sequence.unread == 0
   }
 
-  found = read_block(@sender, size, bytes, edit pieces) catch damage {
+  if reading is :damaged(damage) {
     @interrupt(:damaged_block(offset, damage.flaw, offset + damage.offset), report)
     @sequence.skip_damaged()
     return false
   }
 
-  number = found else return true
+  :readable(some(number)) = reading else return true
 
   expected = @sequence.expected()
   following = if bytes.size > size { block.number_of(@sender, bytes[size..]) } else { none }
@@ -165,50 +192,84 @@ fn Job.admit_block(
   order is not :stray
 }
 
-// Returns the block's number, if the sender gives it one.
-fn read_block(sender: Convention, size: Size, bytes: [u8], edit pieces: List<Piece>) -> Number? {
-  claim if succeeds {
+// A readable block has a number if the sender gives it one, and may have been cut short.
+type Reading = readable(Number?) | damaged(Damage)
+
+spec fn Reading.has_number_of(self, sender: Convention, bytes: [u8]) -> Bool {
+  match self {
+    :readable(some(number)) => sender.framing.is_numbered
+      and number < numbering.modulus(sender.format.notation)
+      and layout.has_number(sender, bytes, number)
+    :readable(none) => not sender.framing.is_numbered
+    :damaged(_) => true
+  }
+}
+
+// Finds a block's pieces and its number. `bytes` may go on past the block.
+inline fn read_block(
+  sender: Convention,
+  size: Size,
+  bytes: [u8],
+  follows_damage: Bool,
+  edit pieces: List<Piece>,
+) -> Reading {
+  claim if result is :readable(_) {
     layout.begins_with(sender, bytes.first_items(size), pieces)
       and layout.are_all(sender, bytes.first_items(size), pieces)
   }
 
-  claim if succeeds { (result is not none) == sender.framing.is_numbered }
-  claim if succeeds and result is some(number) {
-    number < numbering.modulus(sender.format.notation) and layout.has_number(sender, bytes, number)
-  }
+  claim result.has_number_of(sender, bytes)
+  claim if follows_damage and bytes.size < size { result is :damaged(_) }
 
   // A sized block that seems cut short may have a wrong length instead. It would then take in the
-  // blocks after it, and each of those can look just like a whole record.
-  needed = if sender.framing.is_sized { size } else { sender.first_offset() }
-  if bytes.size < needed { fail Damage { flaw: :cut_short, offset: bytes.size } }
-  block.find_pieces(sender, bytes.first_items(size), edit pieces)
-  if not sender.framing.is_numbered { return none }
-  number = block.number_of(sender, bytes)
-  if number is none {
-    fail Damage { flaw: :bad_number, offset: sender.framing.number_offset() }
+  // blocks after it, and each of those can look just like a whole record. After damage, a block may
+  // be short because bytes were lost before it, and then it doesn't begin where it seems to.
+  if bytes.size < size
+      and (sender.framing.is_sized or follows_damage or bytes.size < sender.first_offset()) {
+    return :damaged(Damage { flaw: :cut_short, offset: bytes.size })
   }
 
-  number
+  block.find_pieces(sender, bytes.first_items(size), edit pieces) catch damage {
+    return :damaged(damage)
+  }
+
+  if not sender.framing.is_numbered { return :readable(none) }
+  number = block.number_of(sender, bytes)
+    else return :damaged(Damage { flaw: :bad_number, offset: sender.framing.number_offset() })
+
+  :readable(number)
 }
 
+// `bytes` begin with the piece's block. If the piece is suspect, a record that it ends is held
+// back.
 fn Job.take_piece(
   edit self,
   piece: Piece,
   block_offset: Size,
-  data: [u8],
+  bytes: [u8],
+  is_suspect: Bool,
   edit spool: Spool,
   emit: fn([u8]) fails io.Error,
   report: fn(Fault),
 ) {
   proved require @is_held_in(spool), @sequence.unread == 0 or not @sender.framing.is_numbered
+  require piece.start <= piece.end <= bytes.size
+
   spec ends_chain = piece.mark == :last and awaits_last(old @chain.marks)
-  spec record_size = data.size + if ends_chain { (old @chain).pending_bytes() } else { 0 }
+  spec ends_record = piece.mark == :whole or ends_chain
+  spec record_size = piece.end
+    - piece.start
+    + if ends_chain { (old @chain).pending_bytes() } else { 0 }
+  spec is_trusted = ends_record and not is_suspect
 
-  // Nothing is written but a whole piece, or a chain that this piece completes.
-  claim if piece.mark != :whole and not ends_chain { identical(@packer, old @packer) }
+  // Nothing is written but a whole piece, or a chain that this piece completes, and not even those
+  // if the piece is suspect.
+  claim if not is_trusted {
+    identical(@packer, old @packer) and @summary.too_long == old @summary.too_long
+  }
 
-  // Each of those is written once, unless the receiver can't take it, and then it's counted.
-  claim if succeeds and (piece.mark == :whole or ends_chain) {
+  // Each of the others is written once, unless the receiver can't take it, and then it's counted.
+  claim if succeeds and is_trusted {
     if @receiver.accepts(record_size) {
       @packer.sizes == old @packer.sizes + [record_size]
     } else {
@@ -216,27 +277,30 @@ fn Job.take_piece(
     }
   }
 
-  claim if succeeds and piece.mark == :whole and @receiver.accepts(data.size) {
-    @packer.writer.added == old @packer.writer.added + data
+  claim if succeeds and is_trusted and piece.mark == :whole and @receiver.accepts(record_size) {
+    @packer.writer.added == old @packer.writer.added + bytes[piece.start..piece.end]
   }
 
-  // Each chain that turns out to be broken is counted, and no other.
+  // Each chain that turns out to be broken or is held back is counted, and no other.
   claim @summary.broken_chains
-    == old @summary.broken_chains + Int(shows_break(old @chain.marks, piece.mark))
+    == old @summary.broken_chains
+      + Int(shows_break(old @chain.marks, piece.mark))
+      + Int(succeeds and ends_record and not is_trusted)
 
   claim @chain.marks == old @chain.marks + [piece.mark]
   claim @sender == old @sender and @sequence == old @sequence
   claim if succeeds { @is_held_in(spool) }
 
   offset = block_offset + piece.offset
+  data = bytes[piece.start..piece.end]
   step = @chain.follow(piece.mark, offset, data.size)
   @report_broken(step.broken, report)
   match step.action {
-    :pass => if @receiver.accepts(data.size) {
+    :pass => if refusal(@receiver, offset, data.size, data, is_suspect) is some(fault) {
+      @note(fault, report)
+    } else {
       @packer.begin(data.size, emit)
       @packer.add(data, emit)
-    } else {
-      @note(:too_long(offset, data.size, data.first_items(@receiver.header_size)), report)
     }
     :start => {
       spool.clear()
@@ -247,10 +311,28 @@ fn Job.take_piece(
     :append => @hold(data, edit spool)
     :finish => {
       @hold(data, edit spool)
-      @release(edit spool, emit, report)
+      if refusal(@receiver, @record_offset, spool.size, @header, is_suspect) is some(fault) {
+        @note(fault, report)
+      } else {
+        @release(edit spool, emit)
+      }
     }
     :drop => {}
   }
+}
+
+// Why a complete record has to be left out, if it does. `start` has at least its header.
+inline fn refusal(
+  receiver: Receiver,
+  offset: Size,
+  size: Size,
+  start: [u8],
+  is_suspect: Bool,
+) -> Fault? {
+  header = start.first_items(receiver.header_size)
+  if is_suspect { return :held_back(offset, size, header) }
+  if not receiver.accepts(size) { return :too_long(offset, size, header) }
+  none
 }
 
 fn Job.hold(edit self, data: [u8], edit spool: Spool) {
@@ -258,20 +340,8 @@ fn Job.hold(edit self, data: [u8], edit spool: Spool) {
   spool.add(data)
 }
 
-fn Job.release(edit self, edit spool: Spool, emit: fn([u8]) fails io.Error, report: fn(Fault)) {
-  claim @summary.broken_chains == old @summary.broken_chains
-  claim if succeeds and @receiver.accepts(old spool.size) {
-    @packer.sizes == old @packer.sizes + [old spool.size]
-  }
-
-  claim if not @receiver.accepts(old spool.size) {
-    identical(@packer, old @packer) and @summary.too_long == old @summary.too_long + 1
-  }
-
-  if not @receiver.accepts(spool.size) {
-    @note(:too_long(@record_offset, spool.size, @header), report)
-    return
-  }
+fn Job.release(edit self, edit spool: Spool, emit: fn([u8]) fails io.Error) {
+  claim if succeeds { @packer.sizes == old @packer.sizes + [old spool.size] }
 
   @packer.begin(spool.size, emit)
   var at: Size = 0

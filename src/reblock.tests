@@ -73,13 +73,17 @@ test "a sound input gives the plain writer's blocks, and their true totals" (
   }
 }
 
-// The records that have no piece in any of the lost blocks. It goes by which record a piece came
-// from, as the program can't.
-fn survivors(records: [List<u8>], blocks: [Block], is_lost: fn(Int) -> Bool) -> List<List<u8>> {
+// The records that have no lost piece, given by its block's index and its own. It goes by which
+// record a piece came from, as the program can't.
+fn survivors(
+  records: [List<u8>],
+  blocks: [Block],
+  is_lost: fn(Int, Int) -> Bool,
+) -> List<List<u8>> {
   var kept = List<List<u8>>(), number = 0, is_intact = true
   for index, block in blocks {
-    for piece in block {
-      if is_lost(index) { is_intact = false }
+    for i, piece in block {
+      if is_lost(index, i) { is_intact = false }
       if piece.mark is :whole | :last {
         if is_intact { kept.push(records[number]) }
         number += 1
@@ -93,7 +97,7 @@ fn survivors(records: [List<u8>], blocks: [Block], is_lost: fn(Int) -> Bool) -> 
 
 type Harm = wiped | scribbled
 
-test "damaged blocks cost just the records that were in them" (
+test "damaged blocks cost just the records that were in them, or that end the block before" (
   from: Style,
   to: Style,
   sizes: List<RecordSize>,
@@ -116,7 +120,10 @@ test "damaged blocks cost just the records that were in them" (
   }
 
   outcome = run(from.settings(), to.settings(), 4, input)
-  intact = survivors(records, blocks, index => harm_at.has(index))
+  intact = survivors(records, blocks, (index, i) => {
+    harm_at.has(index) or (harm_at.has(index + 1) and i == blocks[index].size - 1)
+  })
+
   expect outcome.output == to.encode(to.lay_out(4, intact.filter(record => to.accepts(record))))
   expect outcome.summary.damaged_blocks == harm_at.size
 
@@ -126,7 +133,11 @@ test "damaged blocks cost just the records that were in them" (
   })
 
   dropped = outcome.faults.sum(fault => {
-    if fault is :broken_chain(broken, _) { broken.run.bytes } else { 0 }
+    match fault {
+      :broken_chain(broken, _) => broken.run.bytes
+      :held_back(_, size, _) => size
+      else => 0
+    }
   })
 
   expect dropped == arrived.sum() - intact.sum(record => record.size)
@@ -185,7 +196,7 @@ test "with numbered blocks, lost ones never join two records" (
   }
 
   outcome = run(from.settings(), to.settings(), 4, input)
-  intact = survivors(records, blocks, index => lost.has(index))
+  intact = survivors(records, blocks, (index, _) => lost.has(index))
   expect outcome.output == to.encode(to.lay_out(4, intact.filter(record => to.accepts(record))))
 
   // Each gap is reported, at the block that follows it.
@@ -384,7 +395,7 @@ test "a chain crosses the place where decimal numbers wrap, unless a block is lo
     is [:broken_chain(_, _), :out_of_sequence(36, 1, 0, false), :broken_chain(_, _)]
 }
 
-test "an input that's cut anywhere gives the records before the cut" (
+test "an input that's cut anywhere gives the records before the cut, but for one held back" (
   from: Style,
   to: Style,
   sizes: List<RecordSize>,
@@ -394,7 +405,7 @@ test "an input that's cut anywhere gives the records before the cut" (
   (records, blocks) = sent(from, sizes, cuts)
   input = from.encode(blocks)
   cut = Int(place) % (input.size + 1)
-  var complete = 0, start = 0, expected = List<Fault>()
+  var complete = 0, start = 0, expected = List<Fault>(), follows_record = false, held = 0
   for block in blocks {
     block_end = start + from.encode_block(1, block).size
     var at = start + from.first_offset(), pieces = 0
@@ -406,16 +417,23 @@ test "an input that's cut anywhere gives the records before the cut" (
       at = end.round_up(from.alignment)
     }
 
-    if start < cut < block_end { expected.push(cut_fault(from, start, cut, pieces)) }
+    if start < cut < block_end {
+      expected.push(cut_fault(from, start, cut, pieces))
+      held = Int(follows_record and (from.is_sized or pieces == 0))
+    }
+
     start = block_end
+    follows_record = block[block.size - 1].mark is :whole | :last
   }
 
   outcome = run(from.settings(), to.settings(), 4, input[..cut])
-  kept = records[..complete].filter(record => to.accepts(record))
+  kept = records[..complete - held].filter(record => to.accepts(record))
   expect outcome.output == to.encode(to.lay_out(4, kept))
   expect outcome.summary.damaged_blocks == expected.size
-  expect outcome.faults.filter(fault => fault is not :broken_chain(_, _) | :too_long(_, _, _))
-    == expected
+  expect outcome.faults.count(fault => fault is :held_back(_, _, _)) == held
+  expect outcome.faults.filter(
+    fault => fault is not :broken_chain(_, _) | :held_back(_, _, _) | :too_long(_, _, _)
+  ) == expected
 }
 
 // The fault for a block that's cut short after this many complete pieces.
@@ -481,8 +499,27 @@ test "after a block's impossible length, the rest is reported and not guessed at
 
 test "a block whose number can't be read is dropped, and still has its place in the sequence" {
   outcome = run("{text_12},numbered=yes", text_12, 1, "000100006a^^00?200006b^^000300006c^^")
-  expect outcome.output == "00006a00006c".bytes
-  expect outcome.faults == [:damaged_block(12, :bad_number, 12)]
+  expect outcome.output == "00006c^^^^^^".bytes
+  expect outcome.faults == [:held_back(4, 1, "a".bytes), :damaged_block(12, :bad_number, 12)]
+}
+
+test "a record that's held back counts as one broken chain, even if it's too long as well" {
+  input = each("00012abcdefg", "10007ab^^^^^30010cdefg^^") + "????????????"
+  outcome = run(text_12, "block=8,split=never", 3, input)
+  expect outcome.faults[0] == :held_back(0, 7, "abc".bytes) and outcome.faults.size == 2
+  expect outcome.summary.broken_chains == 1 and outcome.summary.too_long == 0
+}
+
+test "a block that's out of sequence holds a record back only if it's cut short and dropped" {
+  (next, output) =
+    each(("000100006b^^", "00006a^^^^^^"), ("000300006b^", "00006a00006b"), ("000100006b^", ""))
+
+  expect run("{text_12},numbered=yes", text_12, 1, "000100006a^^" + next).output == output.bytes
+}
+
+test "a cut block keeps its pieces if a block that's out of sequence follows the damaged one" {
+  input = "000100006a^^????????????000100006a^^000300006c^"
+  expect run("{text_12},numbered=yes", text_12, 1, input).output == "00006c^^^^^^".bytes
 }
 
 // One record in blocks of 9,000 bytes, which is more than the spool keeps in memory.

@@ -31,16 +31,22 @@ pub fn Sequence.admit(edit self, number: Number, following: Number?) -> Order {
   claim result == :stray
     or 0 < (number - old @last).floor_mod(modulus(@notation)) < modulus(@notation) / 2
 
-  distance = @distance_to(number)
-  if distance == 0 or distance >= modulus(@notation) / 2 { return :stray }
+  if @is_behind(number) { return :stray }
 
   // One garbled number may be far ahead, and mustn't make strays of all the blocks after it.
+  distance = @distance_to(number)
   if following is some(after) and 0 < @distance_to(after) < distance { return :stray }
 
   is_next = distance - 1 <= @unread
   @last = number
   @unread = 0
   if is_next { :next } else { :jumped }
+}
+
+// Whether the number is no later than the last one used.
+pub fn Sequence.is_behind(self, number: Number) -> Bool {
+  distance = @distance_to(number)
+  distance == 0 or distance >= modulus(@notation) / 2
 }
 
 fn Sequence.distance_to(self, number: Number) -> Int {

@@ -101,6 +101,7 @@ long_chain = [(full(FIRST), 1), (full(MIDDLE), 1000)]
 long_record = long_chain + [(full(LAST), 1)]
 check("a long record", long_record, 0, "1 written, 1 split")
 check("a record that's too long", long_record, 1, "1 record too", target="block=99,split=never")
+check("a record that's held back", long_record + [(b"?", 1)], 1, "dropped 65,662,062 bytes")
 check("a chain that never ends", long_chain, 1, "1,001 pieces with 65,596,531 bytes")
 check("a chain that never began", long_record[1:], 1, "1,001 pieces with 65,596,531 bytes")
 check("many records", [(piece(WHOLE, 11) * 4369, 1000)], 0, "4,369,000 written")
