@@ -111,6 +111,20 @@ test "a lost byte doesn't make a return of the end of the file" with scenarios {
   })
 }
 
+test "a block of zeros is damaged, and isn't a row of empty returns" with scenarios {
+  with_tool(() => {
+    input = "\0".repeat(12) + "\0\x08\0\0A1:wages"
+    expect_salvage("block=12,counts=data", input, "00013A1:wages^^^^^^^^^^^", "1 damaged block")
+  })
+}
+
+test "an empty record is left out, whole or in pieces" with scenarios {
+  with_tool(() => {
+    input = "00010A1:xx0000510005^^^^3000500010B2:yy^^^^^^^^^"
+    expect_salvage(text_24, input, "00010A1:xx00010B2:yy^^^^", "2 broken chains")
+  })
+}
+
 test "whichever part of the report is lost, the exit code is 3" with scenarios {
   with_tool(() => {
     // Each fault is one write, and the totals are another.
