@@ -88,6 +88,9 @@ fn Job.take_input(
   // This reads as far as the number of the block after.
   reach = @sender.block_size + @sender.framing.prefix_size()
   while input.fill(previous_size + reach) > previous_size {
+    invariant @is_held_in(spool)
+    invariant waiting is none or @sequence.unread == 0 or not @sender.framing.is_numbered
+
     (previous, bytes) = (input.buffered()[..previous_size], input.buffered()[previous_size..])
     offset = Size(input.position() + previous_size)
     @summary.input_blocks += 1
@@ -329,6 +332,12 @@ inline fn refusal(
   start: [u8],
   is_suspect: Bool,
 ) -> Fault? {
+  claim match result {
+    some(:too_long(_, _, _)) => not is_suspect and not receiver.accepts(size)
+    some(fault) => is_suspect and fault.is_broken_chain()
+    none => not is_suspect and receiver.accepts(size)
+  }
+
   header = start.first_items(receiver.header_size)
   if is_suspect { return :held_back(offset, size, header) }
   if not receiver.accepts(size) { return :too_long(offset, size, header) }
@@ -363,6 +372,7 @@ fn Job.interrupt(edit self, fault: Fault, report: fn(Fault)) {
 
 fn Job.report_broken(edit self, found: Broken?, report: fn(Fault)) {
   claim @summary.broken_chains == old @summary.broken_chains + Int(found is not none)
+  claim @summary.too_long == old @summary.too_long
 
   broken = found else return
   @note(:broken_chain(broken, if broken.run.has_first { @header } else { [] }), report)

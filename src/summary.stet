@@ -24,6 +24,7 @@ pub data Summary {
 pub fn Summary.count(edit self, fault: Fault) {
   claim @has_faults() and @fault_count() == (old self).fault_count() + 1
   claim @broken_chains == old @broken_chains + Int(fault.is_broken_chain())
+  claim @too_long == old @too_long + Int(fault is :too_long(_, _, _))
 
   match fault {
     :broken_chain(_, _) | :held_back(_, _, _) => @broken_chains += 1
