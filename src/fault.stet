@@ -8,6 +8,7 @@ import ./numbering { Number }
 pub type Fault =
   | broken_chain(Broken, header: List<u8>)
   | held_back(offset: Size, size: Size, header: List<u8>)  // It may have another record's bytes.
+  | empty_record(offset: Size)
   | too_long(offset: Size, size: Size, header: List<u8>)
   | damaged_block(offset: Size, flaw: Flaw, flaw_offset: Size)
   | unfinished_block(offset: Size, pieces: Size)
@@ -16,7 +17,7 @@ pub type Fault =
 
 // Whether it counts as a broken chain in the totals.
 pub spec fn Fault.is_broken_chain(self) -> Bool {
-  self is :broken_chain(_, _) | :held_back(_, _, _)
+  self is :broken_chain(_, _) | :held_back(_, _, _) | :empty_record(_)
 }
 
 pub fn Fault.message(self) -> Text {
@@ -37,6 +38,7 @@ pub fn Fault.message(self) -> Text {
       "byte {offset}: broken chain{named(header)}: held back, since it ends its block and the "
         + "next is damaged or cut short; dropped {size.with_noun("byte")}"
     }
+    :empty_record(offset) => "byte {offset}: broken chain: the record is empty; dropped it"
     :too_long(offset, size, header) => {
       "byte {offset}: record too long{named(header)}: its {size.with_commas()} bytes don't fit a block, and "
         + "can't be split; dropped it"

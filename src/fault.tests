@@ -21,6 +21,7 @@ test "a header can't add a line or act on the terminal" {
 test "the other faults" {
   expect Fault.held_back(8, 99, "B2".bytes).message()
     == `byte 8: broken chain "B2": held back, since it ends its block and the next is damaged or cut short; dropped 99 bytes`
+  expect Fault.empty_record(8).message() == "byte 8: broken chain: the record is empty; dropped it"
   expect Fault.too_long(8, 99, "B2".bytes).message()
     == `byte 8: record too long "B2": its 99 bytes don't fit a block, and can't be split; dropped it`
   expect Fault.damaged_block(80, :overrun, 92).message()

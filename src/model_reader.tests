@@ -9,6 +9,7 @@ pub data Arrival { number: Int, block: Block }
 pub type Finding =
   | record(offset: Int, data: List<u8>)
   | held_back(offset: Int, data: List<u8>)
+  | empty(offset: Int)
   | broken(offset: Int, pieces: List<Piece>, ending: Text)
   | damaged(offset: Int, flaw: Text, flaw_offset: Int)
   | unfinished(offset: Int, pieces: Int)
@@ -98,7 +99,15 @@ fn damage_in(
     return :damaged(offset, "cut_short", size)
   }
 
-  if block.is_empty() { :damaged(offset, "empty", offset) } else { none }
+  if block.is_empty() { return :damaged(offset, "empty", offset) }
+
+  // These are the pieces whose descriptors are four zeros.
+  if style.notation is :decimal or style.counts_descriptor { return none }
+  for (at, piece) in complete_pieces(style, block, offset, size) {
+    if piece.mark is :whole and piece.data.is_empty() { return :damaged(offset, "stray_bytes", at) }
+  }
+
+  none
 }
 
 // The block's pieces that are within the input's size, each with its offset.
@@ -129,6 +138,7 @@ fn judge(offset: Int, pieces: [Piece], rest: [Item]) -> Finding {
   is_ended = pieces[pieces.size - 1].mark is :whole | :last
   if is_ended and pieces[0].mark is :whole | :first {
     data = pieces.flat_map(piece => piece.data)
+    if data.is_empty() { return :empty(offset) }
     return if rest.first() is some(:doubt) {
       :held_back(offset, data)
     } else {

@@ -15,6 +15,9 @@ pub type Packer {
   claim @writer.convention == @receiver.convention and @writer.piece_left <= @record_left
   claim are_cut_from(@receiver, @writer.all_pieces(), @sizes, @record_left - @writer.piece_left)
 
+  // No record that's written is empty.
+  claim every size in @sizes { size > 0 }
+
 // The pieces make up records of these sizes, except for the final `uncut` bytes of the last. Each
 // record is one whole piece, or else a first, any middles and a last.
 pub spec fn are_cut_from(receiver: Receiver, pieces: [Piece], sizes: [Size], uncut: Int) -> Bool {
@@ -48,6 +51,7 @@ pub fn Packer.new(receiver: Receiver) -> Packer {
 
 pub fn Packer.begin<E>(edit self, record_size: Size, emit: fn([u8]) fails E) fails E {
   require @record_left == 0, @receiver.accepts(record_size)
+  proved require record_size > 0
   claim if succeeds {
     @record_left == record_size and @sizes == old @sizes + [record_size]
   }

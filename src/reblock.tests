@@ -225,6 +225,7 @@ fn compare(
       }
       :held_back(offset, data) =>
         faults.push(:held_back(offset, data.size, data.first_items(header_size)))
+      :empty(offset) => faults.push(:empty_record(offset))
       :broken(offset, pieces, ending) => {
         data = pieces.flat_map(piece => piece.data)
         has_first = pieces[0].mark is :first
@@ -255,7 +256,9 @@ fn compare(
     input_blocks: arrivals.size,
     input_bytes: input.size,
     output: summary.Space { ..outcome.summary.output, records: records.size },
-    broken_chains: faults.count(fault => fault is :broken_chain(_, _) | :held_back(_, _, _)),
+    broken_chains: faults.count(
+      fault => fault is :broken_chain(_, _) | :held_back(_, _, _) | :empty_record(_)
+    ),
     damaged_blocks: faults.count(fault => {
       fault is :damaged_block(_, _, _) | :unfinished_block(_, _) | :bad_block_length(_, _)
     }),

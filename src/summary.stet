@@ -27,7 +27,7 @@ pub fn Summary.count(edit self, fault: Fault) {
   claim @too_long == old @too_long + Int(fault is :too_long(_, _, _))
 
   match fault {
-    :broken_chain(_, _) | :held_back(_, _, _) => @broken_chains += 1
+    :broken_chain(_, _) | :held_back(_, _, _) | :empty_record(_) => @broken_chains += 1
     :damaged_block(_, _, _) | :unfinished_block(_, _) | :bad_block_length(_, _) =>
       @damaged_blocks += 1
     :out_of_sequence(_, _, _, _) => @out_of_sequence += 1
