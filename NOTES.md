@@ -3,8 +3,6 @@
 ## Open questions about the spec
 - **Does a block that's both cut short and dropped as out of sequence hold a return back?** It's
   taken that it does, even if it has complete pieces, since none of them is kept.
-- **Can a return be empty, or shorter than its header?** It's taken that it can. So with binary
-  lengths and `counts=data`, a block of zeros is passed on as empty records, with no fault.
 - **Is a return intact if a repeated block comes between its pieces?** It's taken not to be, and is
   reported as broken. The repeat could be the start of another file, whose later numbers would then
   seem to go on with this return.
@@ -20,14 +18,16 @@
 5. Every block that's written follows the receiver's block size, alignment and length convention.
 6. Whatever is left out is reported, and the space that's reported is the space that was used.
 7. Memory doesn't grow with the file, with a return or with the number of faults.
-8. No return is written that ends the block just before one that's dropped whole as damaged.
+8. No return is written that's empty, or that ends the block just before one that's dropped whole
+   as damaged.
 
 ## Other rules
 - The formats are those in README.md. A return's header is its first N bytes, and N has no default.
 - Input without numbers is neither refused nor warned about.
 - Blocks whose numbers go back are dropped until they pass the last one used, so that no return
   comes out twice.
-- A record that's shorter than the header, or empty, is passed on, and is never split.
+- A record that's shorter than the header is passed on, and is never split.
+- An empty record that ends the block before a damaged one is reported once, as empty.
 - A header that can't fit an empty output block is refused before anything is read.
 - With `split=never`, a record that can't fit an empty block is reported and left out.
 - `split` means nothing for the input. A sender may split any record anywhere, even in its header.

@@ -56,6 +56,11 @@ and `block=2048,length=decimal` on ANSI's format S.
 | Block's number, which wraps to 0 | 4 bytes | 4 digits |
 | Filler | 0x00, or 0xff with `counts=data` | `^` |
 
+A return is never empty, though some of its pieces may be. A record with no data at all is reported
+and counted as a broken chain. With binary lengths and `counts=data`, four zeros where a descriptor
+should be make the block malformed, so all of it is dropped. Both go for files that earlier versions
+of reblock wrote, too.
+
 ## Returns that are left out for safety
 A block that lost bytes takes in the start of the next one, and may still look sound. The damage
 only shows in what follows. So there are two exceptions to the rule that intact returns come out:
@@ -85,8 +90,8 @@ There's no checksum, so a block that looks sound is trusted.
   - if the loss is in the file's last block, where a return can take in the filler or the piece after
     it. That block is reported as cut short, but its complete pieces are kept.
   - if a later block, which is shifted too, happens to look sound.
-- **Bytes that were wiped to zeros** can pass for filler in a binary convention, or for empty
-  records with `counts=data`. The returns that were there are then lost with no report.
+- **Bytes that were wiped to zeros** can pass for filler with binary lengths and `counts=all`. The
+  returns that were there are then lost with no report. Inside a piece, they pass for data.
 - **Decimal numbers** wrap at 10,000. So a loss or a repeat of exactly that many blocks, or a
   multiple, goes unnoticed. A repeat of over 5,000 is reported as a gap, and is written again.
 

@@ -24,10 +24,16 @@ test "damage is found, with its place" {
   expect pieces_of(aligned, "30007ab^10008cde^^^x") fails Damage { flaw: :stray_bytes, offset: 19 }
 }
 
-test "zeros are empty records only where a length counts just the data" {
+test "zeros are never a piece, and are filler only where a length counts its descriptor" {
   zeros = [u8(0); 8]
   expect pieces_of("block=8", zeros) fails Damage { flaw: :empty, offset: 0 }
-  expect pieces_of("block=8,counts=data", zeros).size == 2
+  expect pieces_of("block=8,counts=data", zeros) fails Damage { flaw: :stray_bytes, offset: 0 }
+
+  after_piece: List<u8> = [0, 1, 0, 0, 'a', 0, 0, 0, 0]
+  expect pieces_of("block={each(9, 20)},counts=data", after_piece) fails Damage {
+    flaw: :stray_bytes,
+    offset: 5,
+  }
 }
 
 test "it finds the pieces that the plain writer wrote" (

@@ -34,7 +34,7 @@ pub data Descriptor { mark: Mark, size: Length }
 
 pub fn Format.descriptor_size(self) -> DescriptorSize { @notation.descriptor_size }
 
-// The byte for a block's unused space. Zeros won't do where they spell an empty, whole record.
+// The byte for a block's unused space. Where a length counts just the data, zeros are damage.
 pub table filler(format: Format) -> u8 {
   Format { notation: :decimal, .. } => '^'
   Format { counts: :all, .. }       => 0x00
@@ -49,6 +49,7 @@ fn Format.length_bias(self) -> Length {
 pub fn Format.write(self, descriptor: Descriptor, edit into: [u8]) {
   require into.size == @descriptor_size()
   require descriptor.size + @descriptor_size() <= @notation.max_length
+  require descriptor.size > 0 or descriptor.mark != :whole
   claim @read(into) == descriptor
 
   length = descriptor.size + @length_bias()
@@ -68,11 +69,14 @@ pub fn Format.read(self, bytes: [u8]) -> Descriptor? {
   // Unused space is never taken for a piece.
   claim if bytes.all(byte => byte == filler(self)) { result is none }
 
+  // Nor are bytes that were wiped, in any format.
+  claim if bytes.first_items(4).all(byte => byte == 0) { result is none }
+
   if bytes.size < @descriptor_size() { return none }
   (mark, length) = if @notation is :decimal {
     (try decimal_mark(bytes[0]), try read_digits(bytes[1..5]))
   } else {
-    if bytes[3] != 0 { return none }
+    if bytes[3] != 0 or bytes.load_le32(0) == 0 { return none }
     (try binary_mark(bytes[2]), @notation.read_binary(bytes))
   }
 

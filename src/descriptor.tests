@@ -24,6 +24,10 @@ test "what isn't a descriptor is refused" {
   expect binary.read([0, 9, 0, 1]) is none
   expect binary.read([0, 9, 0]) is none
 
+  data_only = Format { notation: each(Notation.be16, :le16), counts: :data }
+  expect data_only.read([0, 0, 0, 0]) is none
+  expect data_only.read([0, 0, 1, 0]) == Descriptor { mark: :first, size: 0 }
+
   decimal = Format { notation: :decimal, counts: :all }
   expect decimal.read("20012") == Descriptor { mark: :middle, size: 7 }
   expect decimal.read(each("00004", "40012", "0 012", "0+012", "0001:", "0001", "^^^^^")) is none

@@ -20,7 +20,7 @@ pub data Style {
 
 pub const max_header_size = 6
 pub type HeaderSize = Int where 0 <= it <= max_header_size
-pub type RecordSize = Int where 0 <= it <= 150
+pub type RecordSize = Int where 1 <= it <= 150
 
 pub data Piece { mark: Mark, data: List<u8> }
 pub type Block = List<Piece>

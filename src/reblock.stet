@@ -263,10 +263,10 @@ fn Job.take_piece(
   spec record_size = piece.end
     - piece.start
     + if ends_chain { (old @chain).pending_bytes() } else { 0 }
-  spec is_trusted = ends_record and not is_suspect
+  spec is_trusted = ends_record and record_size > 0 and not is_suspect
 
   // Nothing is written but a whole piece, or a chain that this piece completes, and not even those
-  // if the piece is suspect.
+  // if they're empty or the piece is suspect.
   claim if not is_trusted {
     identical(@packer, old @packer) and @summary.too_long == old @summary.too_long
   }
@@ -284,7 +284,7 @@ fn Job.take_piece(
     @packer.writer.added == old @packer.writer.added + bytes[piece.start..piece.end]
   }
 
-  // Each chain that turns out to be broken or is held back is counted, and no other.
+  // Each chain that turns out to be broken, empty or held back is counted, and no other.
   claim @summary.broken_chains
     == old @summary.broken_chains
       + Int(shows_break(old @chain.marks, piece.mark))
@@ -333,12 +333,13 @@ inline fn refusal(
   is_suspect: Bool,
 ) -> Fault? {
   claim match result {
-    some(:too_long(_, _, _)) => not is_suspect and not receiver.accepts(size)
-    some(fault) => is_suspect and fault.is_broken_chain()
-    none => not is_suspect and receiver.accepts(size)
+    some(:too_long(_, _, _)) => size > 0 and not is_suspect and not receiver.accepts(size)
+    some(fault) => (size == 0 or is_suspect) and fault.is_broken_chain()
+    none => size > 0 and not is_suspect and receiver.accepts(size)
   }
 
   header = start.first_items(receiver.header_size)
+  if size == 0 { return :empty_record(offset) }
   if is_suspect { return :held_back(offset, size, header) }
   if not receiver.accepts(size) { return :too_long(offset, size, header) }
   none
@@ -350,6 +351,7 @@ fn Job.hold(edit self, data: [u8], edit spool: Spool) {
 }
 
 fn Job.release(edit self, edit spool: Spool, emit: fn([u8]) fails io.Error) {
+  proved require spool.size > 0
   claim if succeeds { @packer.sizes == old @packer.sizes + [old spool.size] }
 
   @packer.begin(spool.size, emit)

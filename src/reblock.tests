@@ -281,7 +281,7 @@ test "with numbered blocks in any order, the plain reader's records come out, an
   runs: List<(u8, u8)>,
 ) {
   from = Style { ..style, is_numbered: true }
-  (records, blocks) = sent(from, sizes.map(size => max(size, 1)), cuts)
+  (records, blocks) = sent(from, sizes, cuts)
   if blocks.is_empty() { return }
   arrivals = runs.flat_map(((place, count)) => {
     start = Int(place) % blocks.size
@@ -463,13 +463,14 @@ test "a length that takes in the next record's bytes spoils its whole block" {
   expect outcome.faults == [:damaged_block(0, :stray_bytes, 15)]
 }
 
-test "pieces may be empty, and a block may have several of one record" {
+test "pieces may be empty but records may not, and a block may have several of one record" {
   input = "100052000520006a^^^^"
     + "20006b20006c30005^^^"
     + "100053000510006d^^^^"
     + "30006e00005^^^^^^^^^"
   outcome = run("block=20,length=decimal", text_12, 2, input)
-  expect outcome.output == "00008abc^^^^0000500007de00005^^^^^^^".bytes and outcome.faults == []
+  expect outcome.output == "00008abc^^^^00007de^^^^^".bytes
+  expect outcome.faults == [:empty_record(40), :empty_record(66)]
 }
 
 test "a chain of empty pieces is still reported if it breaks" {
