@@ -125,6 +125,22 @@ test "an empty record is left out, whole or in pieces" with scenarios {
   })
 }
 
+const numbered_20 = "block=20,length=decimal,numbered=yes"
+
+test "a block that's written twice doesn't cost the return that it's in" with scenarios {
+  with_tool(() => {
+    input = "000110016A1:wages+ti000110016A1:wages+ti000230007ps^^^^^^^^^"
+    expect_salvage(numbered_20, input, "00018A1:wages+tips^^^^^^", "1 out of sequence")
+  })
+}
+
+test "a repeated number with other bytes still breaks the chain" with scenarios {
+  with_tool(() => {
+    input = "000110016A1:wages+ti000110016B2:royaltie000230007ps00008C3:^"
+    expect_salvage(numbered_20, input, "00008C3:^^^^^^^^^^^^^^^^", "2 broken chains")
+  })
+}
+
 test "whichever part of the report is lost, the exit code is 3" with scenarios {
   with_tool(() => {
     // Each fault is one write, and the totals are another.
