@@ -16,8 +16,9 @@ pub type Finding =
   | no_length(offset: Int, bytes_left: Int)
   | misplaced(offset: Int, number: Int, expected: Int, is_dropped: Bool)
 
-// `doubt` stands where a block begins that's damaged or cut short, and gives no piece.
-type Item = piece(offset: Int, Piece) | fault(Finding) | doubt
+// `doubt` stands where a block begins that's damaged or cut short, and gives no piece. A `retry` is
+// the one fault that a chain may cross.
+type Item = piece(offset: Int, Piece) | fault(Finding) | retry(Finding) | doubt
 
 pub fn encode(style: Style, arrivals: [Arrival]) -> List<u8> {
   arrivals.flat_map(arrival => style.encode_block(arrival.number, arrival.block))
@@ -30,13 +31,14 @@ pub fn read(style: Style, arrivals: [Arrival], size: Int) -> List<Finding> {
   while at < items.size {
     match items[at] {
       :doubt => at += 1
-      :fault(finding) => {
+      :fault(finding) | :retry(finding) => {
         findings.push(finding)
         at += 1
       }
       :piece(offset, first) => {
-        pieces = chain_from(first, items[at + 1..])
-        at += pieces.size
+        (pieces, retries) = chain_from(first, items[at + 1..])
+        at += pieces.size + retries.size
+        findings.append(retries)
         findings.push(judge(offset, pieces, items[at..]))
       }
     }
@@ -72,7 +74,9 @@ fn usable_items(style: Style, arrivals: [Arrival], size: Int) -> List<Item> {
       style.is_numbered and (number <= last or (following is some(after) and last < after < number))
     if is_cut and (is_dropped or pieces.is_empty()) { items.push(:doubt) }
     if is_dropped or (style.is_numbered and number > last + damaged + 1) {
-      items.push(:fault(:misplaced(offset, number, last + 1, is_dropped)))
+      finding = Finding.misplaced(offset, number, last + 1, is_dropped)
+      is_copy = not is_cut and arrivals.get(i - 1) == arrivals[i]
+      items.push(if is_copy { :retry(finding) } else { :fault(finding) })
     }
 
     if is_dropped { continue }
@@ -122,16 +126,22 @@ fn complete_pieces(style: Style, block: [Piece], offset: Int, size: Int) -> List
   pieces
 }
 
-fn chain_from(first: Piece, rest: [Item]) -> List<Piece> {
-  var pieces: List<Piece> = [first]
+// Returns the chain's pieces, and the retries that came while it was open.
+fn chain_from(first: Piece, rest: [Item]) -> (List<Piece>, List<Finding>) {
+  var pieces: List<Piece> = [first], retries = List<Finding>()
   for item in rest {
     if pieces[pieces.size - 1].mark is :whole | :last { break }
+    if item is :retry(finding) {
+      retries.push(finding)
+      continue
+    }
+
     :piece(_, next) = item else break
     if next.mark is :whole | :first { break }
     pieces.push(next)
   }
 
-  pieces
+  (pieces, retries)
 }
 
 fn judge(offset: Int, pieces: [Piece], rest: [Item]) -> Finding {
@@ -150,6 +160,7 @@ fn judge(offset: Int, pieces: [Piece], rest: [Item]) -> Finding {
   ending = match rest.first() {
     some(:piece(_, _)) => "next_record"
     some(:fault(_) | :doubt) => "damage"
+    some(:retry(_)) => panic("an open chain takes in the retries after it")
     none => "end_of_input"
   }
 

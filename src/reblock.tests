@@ -296,6 +296,43 @@ test "with numbered blocks in any order, the plain reader's records come out, an
   }
 }
 
+test "writing any numbered blocks again at once, any number of times, changes no output" (
+  style: Style,
+  to: Style,
+  header_size: HeaderSize,
+  sizes: List<RecordSize>,
+  cuts: List<Cut>,
+  places: List<u8>,
+) {
+  from = Style { ..style, is_numbered: true }
+  (_, blocks) = sent(from, sizes, cuts)
+  if blocks.is_empty() { return }
+  var input = List<u8>()
+  for index, block in blocks {
+    copies = places.count(place => Int(place) % blocks.size == index)
+    for _ in 0..=copies { input.append(from.encode_block(index + 1, block)) }
+  }
+
+  once = run(from.settings(), to.settings(), header_size, from.encode(blocks))
+  retried = run(from.settings(), to.settings(), header_size, input)
+  expect retried.output == once.output
+  expect retried.summary == Summary {
+    ..once.summary,
+    input_blocks: blocks.size + places.size,
+    input_bytes: input.size,
+    out_of_sequence: places.size,
+  }
+}
+
+test "a block that differs from the one before in any byte, or is cut short, is no retry" {
+  first = "000110006a^^"
+  var second = copy first.bytes
+  at = each(0..12)
+  if each(true, false) { second[at] += 1 } else { second.truncate(max(at, 1)) }
+  outcome = run("{text_12},numbered=yes", text_12, 1, concat([first, second]))
+  expect outcome.faults[0] is :broken_chain(Broken { ending: :damage | :next_record, .. }, _)
+}
+
 test "numbered blocks that are sent again cost only a record that was open at the time" (
   style: Style,
   to: Style,
@@ -311,9 +348,10 @@ test "numbered blocks that are sent again cost only a record that was open at th
   start = end - 1 - Int(count) % end
   arrivals = arrivals_of(blocks, 0, end) + arrivals_of(blocks, start, blocks.size)
 
+  // One block that's sent again is a retry, and costs nothing.
   var intact = copy records
   pieces = blocks[..end].flat_map(block => block)
-  if pieces[pieces.size - 1].mark is :first | :middle {
+  if end - start > 1 and pieces[pieces.size - 1].mark is :first | :middle {
     intact.remove(pieces.count(piece => piece.mark is :whole | :last))
   }
 
@@ -324,7 +362,7 @@ type Stride = Int where -2 <= it <= 3
 type PieceSize = Int where 0 <= it <= 12
 
 // A block with any marks at all. Its number is one more than the last, or else `stride` more.
-data Jumble { stride: Stride?, pieces: List<(model.Mark, PieceSize)> }
+data Jumble { stride: Stride?, pieces: List<(model.Mark, PieceSize)>, is_retried: Bool }
 
 test "whatever the marks, numbers and end, the records and the report are the plain reader's" (
   from: Style,
@@ -343,7 +381,7 @@ test "whatever the marks, numbers and end, the records and the report are the pl
       if from.fits(block, size) { block.push(model.Piece { mark, data }) }
     }
 
-    arrivals.push(Arrival { number, block })
+    for _ in 0..=Int(jumble.is_retried) { arrivals.push(Arrival { number, block }) }
   }
 
   _ = compare(from, to, header_size, arrivals)
@@ -519,6 +557,11 @@ test "a block that's out of sequence holds a record back only if it's cut short 
     each(("000100006b^^", "00006a^^^^^^"), ("000300006b^", "00006a00006b"), ("000100006b^", ""))
 
   expect run("{text_12},numbered=yes", text_12, 1, "000100006a^^" + next).output == output.bytes
+}
+
+test "a retry vouches for the block before it, even if damage follows" {
+  input = "000100006a^^000100006a^^????????????"
+  expect run("{text_12},numbered=yes", text_12, 1, input).output == "00006a^^^^^^".bytes
 }
 
 test "a cut block keeps its pieces if a block that's out of sequence follows the damaged one" {
