@@ -3,9 +3,9 @@
 ## Open questions about the spec
 - **Does a block that's both cut short and dropped as out of sequence hold a return back?** It's
   taken that it does, even if it has complete pieces, since none of them is kept.
-- **Is a return intact if a repeated block comes between its pieces?** It's taken not to be, and is
-  reported as broken. The repeat could be the start of another file, whose later numbers would then
-  seem to go on with this return.
+- **Is a return held back if its block is written twice, and the block after the copy is damaged?**
+  It's taken not to be. The very next block is only out of sequence, and shows that no bytes were
+  lost. So rule 8 is about the block that a return is taken from, and not a copy that's dropped.
 
 ## Rules that must always hold
 1. Every return that arrives intact comes out once, byte for byte and in order, unless the receiver
@@ -20,6 +20,7 @@
 7. Memory doesn't grow with the file, with a return or with the number of faults.
 8. No return is written that's empty, or that ends the block just before one that's dropped whole
    as damaged.
+9. Writing any block of a sound numbered file twice in a row changes no byte of the output.
 
 ## Other rules
 - The formats are those in README.md. A return's header is its first N bytes, and N has no default.
@@ -39,7 +40,8 @@
 - After a sized block whose length is impossible, the rest of the input is reported and dropped.
 - A numbered block is dropped if its number is no later than the last one used, or if the block
   after it has a number between those two. A number that's half the range or more ahead counts as
-  earlier. A block that's out of sequence breaks the open chain, whether or not it's dropped.
+  earlier. A block that's out of sequence breaks the open chain, whether or not it's dropped,
+  unless it's a retry: a sound, byte-for-byte copy of the block directly before it.
 - A fault shows as much of the return's header as arrived, so the report may identify taxpayers.
 - OUTPUT is replaced even if there were faults, and so it may not be the same file as INPUT, even
   by way of `-` and a redirection. The program can't see this in `cat FILE | reblock … - FILE`.

@@ -61,6 +61,10 @@ and counted as a broken chain. With binary lengths and `counts=data`, four zeros
 should be make the block malformed, so all of it is dropped. Both go for files that earlier versions
 of reblock wrote, too.
 
+With `numbered=yes`, a sound block that's a byte-for-byte copy of the one directly before it is
+taken for a retried write. It's dropped and reported as out of sequence, so the exit code is 1, but
+it costs no return, however many copies there are. Any other repeat breaks the open chain.
+
 ## Returns that are left out for safety
 A block that lost bytes takes in the start of the next one, and may still look sound. The damage
 only shows in what follows. So there are two exceptions to the rule that intact returns come out:

@@ -104,7 +104,7 @@ fn Job.take_input(
       @take_piece(piece, input.position(), previous, is_suspect, edit spool, emit, report)
     }
 
-    if @admit_block(offset, size, bytes, reading, report) {
+    if @admit_block(offset, size, bytes, previous, reading, report) {
       if not is_cut { waiting = pieces.pop() }
       for piece in pieces {
         @take_piece(piece, offset, bytes, false, edit spool, emit, report)
@@ -138,12 +138,14 @@ inline fn Job.casts_doubt(self, reading: Reading, is_cut: Bool, pieces: [Piece])
   is_cut and (pieces.is_empty() or (found is some(number) and @sequence.is_behind(number)))
 }
 
-// Returns whether a block's pieces may be used. `bytes` may go on past the block.
+// Returns whether a block's pieces may be used. `bytes` may go on past the block, and `previous` is
+// the block directly before it.
 fn Job.admit_block(
   edit self,
   offset: Size,
   size: Size,
   bytes: [u8],
+  previous: [u8],
   reading: Reading,
   report: fn(Fault),
 ) -> Bool {
@@ -157,8 +159,10 @@ fn Job.admit_block(
     @summary.fault_count() > (old @summary).fault_count()
   }
 
-  // No chain crosses a fault, and without a fault, the chain is left as it was.
-  claim if @summary.fault_count() > (old @summary).fault_count() {
+  // No chain crosses a fault, unless that's a dropped copy of the sound block before. Otherwise the
+  // chain is left as it was.
+  spec is_copy = reading is :readable(some(_)) and bytes.first_items(size) == previous
+  claim if @summary.fault_count() > (old @summary).fault_count() and (result or not is_copy) {
     @chain.marks == []
   } else {
     identical(@chain, old @chain)
@@ -170,7 +174,11 @@ fn Job.admit_block(
 
   // With numbers, a chain goes on only into the very next block.
   claim if @sender.framing.is_numbered and @chain.marks != [] {
-    layout.has_number(@sender, bytes, old @sequence.last + 1)
+    if result {
+      layout.has_number(@sender, bytes, old @sequence.last + 1)
+    } else {
+      @sequence.last == old @sequence.last
+    }
   }
 
   claim if @sender.framing.is_numbered and result {
@@ -188,9 +196,13 @@ fn Job.admit_block(
   expected = @sequence.expected()
   following = if bytes.size > size { block.number_of(@sender, bytes[size..]) } else { none }
   order = @sequence.admit(number, following)
-  if order is not :next {
-    @interrupt(:out_of_sequence(offset, number, expected, order is :stray), report)
-  }
+  if order is :next { return true }
+
+  // A drive that retries a write leaves an exact copy, and then no piece is missing. Any other
+  // repeat could be the start of another file, whose numbers would seem to go on with this chain.
+  fault = Fault.out_of_sequence(offset, number, expected, order is :stray)
+  is_retry = order is :stray and bytes.first_items(size) == previous
+  if is_retry { @note(fault, report) } else { @interrupt(fault, report) }
 
   order is not :stray
 }

@@ -126,6 +126,15 @@ def numbered(number, contents):
     return struct.pack(">I", number) + contents
 
 
+# The last piece comes after 1,000 copies of the first.
+check(
+    "a block that's retried again and again",
+    [(numbered(1, piece(FIRST, BLOCK - 8)), 1001), (numbered(2, piece(LAST, BLOCK - 8)), 1)],
+    1,
+    "0 broken chains, 0 damaged blocks, 1,000 out of sequence",
+    source=f"block={BLOCK},numbered=yes",
+)
+
 # A record that's too long, a broken chain, a damaged block and a repeated one, again and again.
 faults = b"".join(
     numbered(n, piece(WHOLE, 12))
