@@ -1,6 +1,9 @@
 # Notes
 
 ## Open questions about the spec
+- **Should the file's last block be trusted if it's cut short?** Its complete pieces are kept, as the
+  owner decided. But if it lost bytes in its middle, a return takes in the filler or the piece
+  after it, and is written. In trials with lost bytes, nearly all false returns came that way.
 - **Does a block that's both cut short and dropped as out of sequence hold a return back?** It's
   taken that it does, even if it has complete pieces, since none of them is kept.
 - **Is a return held back if its block is written twice, and the block after the copy is damaged?**

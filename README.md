@@ -104,17 +104,21 @@ There's no checksum, so a block that looks sound is trusted.
 - The search for a block's pieces accepts every sound block, and finds just the pieces that were
   sent. In an unsized block that's cut short, it finds those that are complete. It accepts nothing
   else, and no bytes can make it panic.
-- A descriptor, a block's length and a block's number read back as they were written, and filler
-  never reads as a descriptor.
+- A descriptor, a block's length and a block's number read back as they were written. Neither
+  filler nor four zeros ever read as a descriptor.
 
 **Choosing the records** (src/chain.stet, src/sequence.stet and src/reblock.stet)
 - Pieces count as a record exactly when their marks are whole, or else first, any middles and last
   with no interruption. A chain that a piece or a dropped block shows to be broken is counted once.
-- Only such a record goes to the packer. It goes once, with its true size, unless the receiver can't
-  take it, and then it's counted as too long. One that came whole goes with its own bytes.
-- A block that's dropped as damaged or out of sequence is counted as a fault, and breaks the open
-  chain. With numbered blocks, a chain goes on only into the block with the very next number, and
-  the blocks that are used count up, allowing for the numbers to wrap.
+- Only such a record goes to the packer, and never an empty one. If it's empty, or its last piece
+  was found to be suspect, it's left out, and counted as one broken chain and not as too long.
+  Finding which pieces are suspect is only tested.
+- Any other record goes once, with its true size, unless the receiver can't take it, and then it's
+  counted as too long. One that came whole goes with its own bytes.
+- A block that's dropped as damaged or out of sequence is counted as a fault. It breaks the open
+  chain, unless it's a sound, numbered copy of the block before, and then it leaves the chain alone.
+  With numbered blocks, a chain goes on only into the block with the very next number, and the
+  blocks that are used count up, allowing for the numbers to wrap.
 
 **Writing blocks** (src/packer.stet and src/writer.stet), for a run in which no write fails
 - Joining the pieces in the written blocks gives the records that the packer was given, byte for
@@ -129,6 +133,9 @@ They're about those steps, and not about a whole run. These jobs are only tested
 - Cutting the input into blocks, and handing on each piece of each sound block. That includes
   breaking and counting the chain at an impossible length, a block that's cut short or the end of
   the input, and keeping a block whose number is ahead but in order.
+- Relating a block to the one before it: whether it makes that one's last piece suspect, whether it
+  follows damage, and which bytes a copy is compared with. So it's only tested that no return is
+  written from just before a damaged block, and that a retried write changes no output.
 - Keeping the bytes of a record that came in pieces, until its last one arrives. Only their number
   is proved.
 - Filling each block, so that a record has no more pieces than it needs.
@@ -146,13 +153,15 @@ It's checked at run time that the packer gets all of one record's bytes before t
 ## How it's tested
 Whole runs are compared with a plain writer and a plain reader, on generated conventions and records.
 One sender fills its blocks, and another splits anywhere, even into empty pieces. Blocks are damaged,
-lost, repeated, moved or cut short, or have any marks and numbers at all. Other tests kill the command
-or fail its disk as it saves, and test/large.py takes a record of 260 MB through three conventions.
+lost, retried, repeated, moved or cut short, lose bytes, or have any marks and numbers at all. Other
+tests kill the command or fail its disk as it saves, and test/large.py takes a record of 260 MB
+through three conventions.
 test/same_file.py gives one file as both INPUT and OUTPUT, by names, links and redirections.
 
 test/memory.py fails if the program grows by more than 4 MB on a record or a broken chain of 65 MB,
-on millions of pieces or on half a million faults. It needs Linux's /proc, and is skipped without it.
-By hand, none of those runs used more than 2 MB.
+a record that's held back, a block that's retried 1,000 times, millions of pieces or half a million
+faults. It needs Linux's /proc, and is skipped without it. By hand, none of those runs used more
+than 2 MB.
 
 Speed was measured by hand, on files of 1 GB. A run took from 0.3 s with records of about 10 KB to
 1.4 s with records of about 60 bytes, not counting the output's disk.
