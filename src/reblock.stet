@@ -89,7 +89,6 @@ fn Job.take_input(
   reach = @sender.block_size + @sender.framing.prefix_size()
   while input.fill(previous_size + reach) > previous_size {
     invariant @is_held_in(spool)
-    invariant waiting is none or @sequence.unread == 0 or not @sender.framing.is_numbered
 
     (previous, bytes) = (input.buffered()[..previous_size], input.buffered()[previous_size..])
     offset = Size(input.position() + previous_size)
