@@ -12,10 +12,11 @@
 
 ## Rules that must always hold
 1. Every return that arrives intact comes out once, byte for byte and in order, unless the receiver
-   has no way to take it. The exceptions are a return that's held back, and those in a block that's
-   dropped. Asking for a return again is cheap, and filing a false one is not.
+   has no way to take it. The exceptions are a return that's held back, those in a block that's cut
+   short right after a damaged one, and those in blocks whose numbers go back. Asking for a return
+   again is cheap, and filing a false one is not.
 2. Pieces of different returns are never joined, and no part of a broken return is written, as far
-   as the input can show it. README.md has the limits, which the owner has accepted.
+   as the input can show it. README.md has the limits.
 3. A return is split only if the receiver allows it and it doesn't fit the current block.
 4. A return's identifying header is never split.
 5. Every block that's written follows the receiver's block size, alignment and length convention.
