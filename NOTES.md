@@ -1,37 +1,37 @@
 # Notes
 
 ## Open questions about the spec
-- **Should the file's last block be trusted if it's cut short?** Its complete pieces are kept, as the
-  owner decided. But if it lost bytes in its middle, a return takes in the filler or the piece
-  after it, and is written. In trials with lost bytes, nearly all false returns came that way.
-- **Does a block that's both cut short and dropped as out of sequence hold a return back?** It's
-  taken that it does, even if it has complete pieces, since none of them is kept.
-- **Is a return held back if its block is written twice, and the block after the copy is damaged?**
-  It's taken not to be. The very next block is only out of sequence, and shows that no bytes were
-  lost. So rule 8 is about the block that a return is taken from, and not a copy that's dropped.
+None.
 
 ## Rules that must always hold
 1. Every return that arrives intact comes out once, byte for byte and in order, unless the receiver
    has no way to take it. The exceptions are a return that's held back, those in a block that's cut
-   short right after a damaged one, and those in blocks whose numbers go back. Asking for a return
-   again is cheap, and filing a false one is not.
+   short right after a damaged one, those in blocks whose numbers go back, and one that the checks
+   on its header reject. Asking for a return again is cheap, and filing a false one is not.
 2. Pieces of different returns are never joined, and no part of a broken return is written, as far
    as the input can show it. README.md has the limits.
 3. A return is split only if the receiver allows it and it doesn't fit the current block.
 4. A return's identifying header is never split.
 5. Every block that's written follows the receiver's block size, alignment and length convention.
 6. Whatever is left out is reported, and the space that's reported is the space that was used.
-7. Memory doesn't grow with the file, with a return or with the number of faults.
-8. No return is written that's empty, or that ends the block just before one that's dropped whole
-   as damaged.
+7. Memory doesn't grow with the file, with a return, with the number of faults or with the list of
+   missing serials. A wide run of serials takes no longer than a narrow one.
+8. No return is written that's empty, or that's taken from the end of the block just before one
+   that's dropped whole as damaged.
 9. Writing any block of a sound numbered file twice in a row changes no byte of the output.
+10. With `--expect`, each expected serial is either in the output exactly once or in the list, never
+    both, and no other serial is in either.
+11. With `--length-field`, every return that's written is as long as it states, however it was cut
+    into pieces.
+12. The list's FILE is replaced whole or not at all, and only after OUTPUT is complete.
 
 ## Other rules
 - The formats are those in README.md. A return's header is its first N bytes, and N has no default.
 - Input without numbers is neither refused nor warned about.
 - Blocks whose numbers go back are dropped until they pass the last one used, so that no return
   comes out twice.
-- A record that's shorter than the header is passed on, and is never split.
+- A record that's shorter than the header is passed on if it has any fields that are given, and is
+  never split.
 - An empty record that ends the block before a damaged one is reported once, as empty.
 - A header that can't fit an empty output block is refused before anything is read.
 - With `split=never`, a record that can't fit an empty block is reported and left out.
@@ -39,7 +39,12 @@
 - A block that's malformed anywhere, or has no pieces, is dropped whole, and breaks the open chain.
 - A return that lost a middle block is reported as two broken chains, since nothing ties them.
 - If the input ends inside a block, that's a fault. Its complete pieces are kept, unless it's sized
-  or directly follows a damaged block. Then it's dropped whole, as one damaged block.
+  or directly follows a damaged block. Then it's dropped whole, as one damaged block. The pieces are
+  kept even though the block may have lost bytes in its middle, as the owner decided.
+- A block that's both cut short and dropped as out of sequence holds a return back, even if it has
+  complete pieces, since none of them is kept.
+- A return isn't held back if its block is written twice, and the block after the copy is damaged.
+  The very next block is only out of sequence, and shows that no bytes were lost.
 - A return that's held back counts as one broken chain and nothing else, even if it's too long.
 - After a sized block whose length is impossible, the rest of the input is reported and dropped.
 - A numbered block is dropped if its number is no later than the last one used, or if the block
@@ -52,3 +57,16 @@
 - If part of the report can't be written, the run goes on and writes OUTPUT, but exits with 3.
 - If INPUT grows during a run, it's read only as far as the size that it had at the start.
 - A run that's killed may leave part of its output in a hidden file beside OUTPUT, until the next.
+- A return that's broken, empty or held back isn't checked. Any other is rejected for the first of
+  these that applies: unreadable, wrong length, not expected, out of order. It then counts as
+  rejected and nothing else, even if it's too long.
+- Only a return that's written makes later ones out of order. One that's rejected or too long
+  doesn't, and its serial may still come again.
+- The two fields may overlap.
+- A value in RUNS fits the field if its number does, whatever zeros it begins with. Runs may touch,
+  as in `2-3,4`. An empty RUNS is refused.
+- A missing run is reported as soon as a later serial is written, or else at the end of the input,
+  so its line stands among those of the other faults.
+- FILE may not be OUTPUT even if that's a pipe, a terminal or `-`, nor INPUT, on OUTPUT's terms.
+- If the list can't be kept or saved, the run still writes OUTPUT and the whole report, leaves FILE
+  as it was, and exits with 3.
