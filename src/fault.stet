@@ -2,6 +2,7 @@
 import codec
 import ./block { Flaw }
 import ./chain { Broken, Ending }
+import ./checks { Rejection }
 import ./numbering { Number }
 
 // `offset` is a place in the input, and `header` is as much of the record's header as arrived.
@@ -10,6 +11,7 @@ pub type Fault =
   | held_back(offset: Size, size: Size, header: List<u8>)  // It may have another record's bytes.
   | empty_record(offset: Size)
   | too_long(offset: Size, size: Size, header: List<u8>)
+  | rejected(offset: Size, rejection: Rejection, header: List<u8>)
   | damaged_block(offset: Size, flaw: Flaw, flaw_offset: Size)
   | unfinished_block(offset: Size, pieces: Size)
   | bad_block_length(offset: Size, bytes_left: Size)
@@ -43,6 +45,9 @@ pub fn Fault.message(self) -> Text {
       "byte {offset}: record too long{named(header)}: its {size.with_commas()} bytes don't fit a block, and "
         + "can't be split; dropped it"
     }
+    :rejected(offset, rejection, header) => {
+      "byte {offset}: rejected{named(header)}: {reason(rejection)}; dropped it"
+    }
     :damaged_block(offset, flaw, flaw_offset) => {
       "byte {offset}: damaged block: {flaw.message}, at byte {flaw_offset}; dropped it"
     }
@@ -57,6 +62,15 @@ pub fn Fault.message(self) -> Text {
     :out_of_sequence(offset, number, expected, is_dropped) => {
       "byte {offset}: block out of sequence: it's number {number}, and not {expected}; "
         + if is_dropped { "dropped it" } else { "went on from it" }
+    }
+  }
+}
+
+fn reason(rejection: Rejection) -> Text {
+  match rejection {
+    :unreadable => "unreadable"
+    :wrong_length(stated, actual) => {
+      "wrong length: it states {stated.with_noun("byte")}, and has {actual.with_commas()}"
     }
   }
 }

@@ -24,6 +24,10 @@ test "the other faults" {
   expect Fault.empty_record(8).message() == "byte 8: broken chain: the record is empty; dropped it"
   expect Fault.too_long(8, 99, "B2".bytes).message()
     == `byte 8: record too long "B2": its 99 bytes don't fit a block, and can't be split; dropped it`
+  expect Fault.rejected(8, :unreadable, "B2".bytes).message()
+    == `byte 8: rejected "B2": unreadable; dropped it`
+  expect Fault.rejected(8, :wrong_length(1500, 1100), "B2".bytes).message()
+    == `byte 8: rejected "B2": wrong length: it states 1,500 bytes, and has 1,100; dropped it`
   expect Fault.damaged_block(80, :overrun, 92).message()
     == "byte 80: damaged block: a piece runs past its end, at byte 92; dropped it"
   expect Fault.unfinished_block(80, 2).message()

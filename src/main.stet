@@ -1,8 +1,9 @@
-// reblock --from SETTINGS --to SETTINGS --header N INPUT OUTPUT
+// reblock --from SETTINGS --to SETTINGS --header N [CHECKS] INPUT OUTPUT
 import cli
 import io
 import system
 import unix { Stderr }
+import ./checks { Checks, Field }
 import ./convention { Convention }
 import ./descriptor { Length }
 import ./reblock
@@ -23,6 +24,7 @@ data Options {
   from: Text,              // the input's convention
   to: Text,                // the output's convention
   header: Length,          // how many bytes identify a record, and have to stay in one piece
+  length_field: Text?,     // reject a record that isn't as long as these digits of its header state
   input: cli.FileOrDash,   // a file, or - for standard input
   output: cli.FileOrDash,  // a file, or - for standard output
 }
@@ -31,6 +33,7 @@ Options is cli.Cli {
   from as "--from SETTINGS",
   to as "--to SETTINGS",
   header as "--header N",
+  length_field as "--length-field AT:WIDTH",
   input as "INPUT",
   output as "OUTPUT"
 }
@@ -52,7 +55,6 @@ fn main() -> u8 {
     }
   }
 
-  report.print(totals.text())
   if not report.is_whole { return 3 }
   if totals.has_faults() { 1 } else { 0 }
 }
@@ -60,6 +62,7 @@ fn main() -> u8 {
 fn run(options: Options, edit report: Report) -> Summary {
   sender = parse_convention("--from", options.from)
   receiver = parse_receiver(options)
+  checks = parse_checks(options)
   (input, output) = (options.input.path(), options.output.path())
 
   // The input is the only copy of whatever gets dropped.
@@ -67,11 +70,18 @@ fn run(options: Options, edit report: Report) -> Summary {
 
   var reader = io.reader_or_stdin(input), totals = Summary {}
   io.save_or_print(output, emit => {
-    totals = reblock.reblock(edit reader, sender, receiver, io.temp_folder(), emit, fault => {
-      report.print("reblock: {fault.message()}")
-    })
+    totals = reblock.reblock(
+      edit reader,
+      sender,
+      receiver,
+      checks,
+      io.temp_folder(),
+      emit,
+      fault => { report.print("reblock: {fault.message()}") },
+    )
   })
 
+  report.print(totals.text(checks))
   totals
 }
 
@@ -97,6 +107,21 @@ fn parse_receiver(options: Options) -> Receiver {
   }
 
   Receiver { convention: to, header_size: options.header }
+}
+
+fn parse_checks(options: Options) -> Checks {
+  Checks { length: parse_field("--length-field", options.length_field, options.header) }
+}
+
+fn parse_field(option: Str, given: Str?, header_size: Length) -> Field? {
+  field = checks.parse_field(try given)
+    else fail invalid("{option} must be AT:WIDTH, within the header, with a WIDTH from 1 to 18")
+
+  if field.end() > header_size {
+    fail invalid("{option} must lie within the header's {header_size.with_noun("byte")}")
+  }
+
+  field
 }
 
 fn invalid(message: Str) -> cli.Error { cli.invalid("reblock", system.unquoted_line(message)) }

@@ -199,3 +199,40 @@ test "a file that can't be read leaves the output as it was" with scenarios {
 test "whatever fails, the output is the old file or the whole new one" with scenarios {
   with_tool(() => check_all_or_nothing("{to_24} in out"))
 }
+
+// These returns state their length in two digits, and then their serial in three.
+const text_to_text = "--from {text_24} --to {text_24} --header 6"
+const by_length = "--length-field 0:2"
+
+// A block is lost, which had the end of the second return and the start of the third.
+const joined = "0001207001:a1001215002:d30009ties0001510004:rent"
+const joined_output = "0001207001:a1001210004:r30008ent^^^^^^^^^^^^^^^^"
+
+test "two returns that were joined are rejected for their length" with scenarios {
+  with_tool(() => {
+    expect run_command("{text_to_text} {by_length} - -", input: joined) == CommandResult {
+      exit_code: 1,
+      stdout: joined_output,
+      stderr: """
+        reblock: byte 12: rejected "15002:": wrong length: it states 15 bytes, and has 11; dropped it
+        input:   48 bytes in 2 blocks
+        output:  48 bytes in 2 blocks
+        space:   17 data (35.4%), 15 control, 16 filler
+        records: 2 written, 1 split
+        faults:  0 broken chains, 0 damaged blocks, 0 out of sequence, 0 records too long
+        checks:  1 rejected
+
+        """,
+    }
+  })
+}
+
+test "a field has to be well formed, and lie within the header" with scenarios {
+  with_tool(() => {
+    expect refusal("{to_24} --length-field {each("2", "0:0", "0:19", "a:1", "65536:1")} x out")
+      == "reblock: --length-field must be AT:WIDTH, within the header, with a WIDTH from 1 to 18 (see --help)"
+    expect refusal("{to_24} --length-field {each("0:4", "2:2", "3:1")} x out")
+      == "reblock: --length-field must lie within the header's 3 bytes (see --help)"
+    expect run_command("{to_24} --length-field 2:1 - -", input: "00008ab3^^^^^^^^").exit_code == 0
+  })
+}

@@ -6,6 +6,7 @@ import file_changes { Spool }
 import io
 import ./block { Damage }
 import ./chain { Broken, Chain, awaits_last, is_open, shows_break }
+import ./checks { Checks }
 import ./convention { Convention }
 import ./fault { Fault }
 import ./layout { Piece }
@@ -23,6 +24,7 @@ pub fn reblock(
   edit input: io.Reader,
   sender: Convention,
   receiver: Receiver,
+  checks: Checks,
   spool_folder: Path,
   emit: fn([u8]) fails io.Error,
   report: fn(Fault),
@@ -31,6 +33,7 @@ pub fn reblock(
     var job = Job {
       sender,
       receiver,
+      checks,
       sequence: Sequence(sender.format.notation),
       chain: Chain(),
       packer: Packer(receiver),
@@ -53,6 +56,7 @@ fn skip_rest(edit input: io.Reader) -> Size {
 type Job {
   sender: Convention,
   receiver: Receiver,
+  checks: Checks,
   sequence: Sequence,
   chain: Chain,
   packer: Packer,
@@ -310,7 +314,7 @@ fn Job.take_piece(
   step = @chain.follow(piece.mark, offset, data.size)
   @report_broken(step.broken, report)
   match step.action {
-    :pass => if refusal(@receiver, offset, data.size, data, is_suspect) is some(fault) {
+    :pass => if refusal(@receiver, @checks, offset, data.size, data, is_suspect) is some(fault) {
       @note(fault, report)
     } else {
       @packer.begin(data.size, emit)
@@ -325,7 +329,8 @@ fn Job.take_piece(
     :append => @hold(data, edit spool)
     :finish => {
       @hold(data, edit spool)
-      if refusal(@receiver, @record_offset, spool.size, @header, is_suspect) is some(fault) {
+      if refusal(@receiver, @checks, @record_offset, spool.size, @header, is_suspect)
+          is some(fault) {
         @note(fault, report)
       } else {
         @release(edit spool, emit)
@@ -338,20 +343,25 @@ fn Job.take_piece(
 // Why a complete record has to be left out, if it does. `start` has at least its header.
 inline fn refusal(
   receiver: Receiver,
+  checks: Checks,
   offset: Size,
   size: Size,
   start: [u8],
   is_suspect: Bool,
 ) -> Fault? {
+  spec is_trusted = size > 0 and not is_suspect
+  spec passes = checks.rejection(start.first_items(receiver.header_size), size) is none
   claim match result {
-    some(:too_long(_, _, _)) => size > 0 and not is_suspect and not receiver.accepts(size)
-    some(fault) => (size == 0 or is_suspect) and fault.is_broken_chain()
-    none => size > 0 and not is_suspect and receiver.accepts(size)
+    some(:rejected(_, _, _)) => is_trusted and not passes
+    some(:too_long(_, _, _)) => is_trusted and passes and not receiver.accepts(size)
+    some(fault) => not is_trusted and fault.is_broken_chain()
+    none => is_trusted and passes and receiver.accepts(size)
   }
 
   header = start.first_items(receiver.header_size)
   if size == 0 { return :empty_record(offset) }
   if is_suspect { return :held_back(offset, size, header) }
+  if checks.rejection(header, size) is some(why) { return :rejected(offset, why, header) }
   if not receiver.accepts(size) { return :too_long(offset, size, header) }
   none
 }

@@ -10,13 +10,20 @@ with Fs, Disk, FileInfo, FileControl = FakeDisk.new()
 
 data Outcome { output: List<u8>, faults: List<Fault>, summary: Summary }
 
-fn run(from: Str, to: Str, header_size: HeaderSize, input: [u8]) -> Outcome {
+fn run(
+  from: Str,
+  to: Str,
+  header_size: HeaderSize,
+  input: [u8],
+  checks: Checks = Checks {},
+) -> Outcome {
   Fs.files["in"] = input
   var reader = io.reader("in"), output = List<u8>(), faults = List<Fault>()
   summary = reblock(
     edit reader,
     convention.parse(from),
     Receiver { convention: convention.parse(to), header_size },
+    checks,
     ".",
     bytes => output.extend(bytes),
     fault => faults.push(fault),

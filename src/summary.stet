@@ -1,4 +1,5 @@
 // The totals that are printed at the end of a run.
+import ./checks { Checks }
 import ./fault { Fault }
 
 // What was written. Every byte is data, control (a descriptor or a block's prefix) or filler.
@@ -19,12 +20,14 @@ pub data Summary {
   damaged_blocks: Size = 0,
   out_of_sequence: Size = 0,
   too_long: Size = 0,
+  rejected: Size = 0,
 }
 
 pub fn Summary.count(edit self, fault: Fault) {
   claim @has_faults() and @fault_count() == (old self).fault_count() + 1
   claim @broken_chains == old @broken_chains + Int(fault.is_broken_chain())
   claim @too_long == old @too_long + Int(fault is :too_long(_, _, _))
+  claim @rejected == old @rejected + Int(fault is :rejected(_, _, _))
 
   match fault {
     :broken_chain(_, _) | :held_back(_, _, _) | :empty_record(_) => @broken_chains += 1
@@ -32,20 +35,21 @@ pub fn Summary.count(edit self, fault: Fault) {
       @damaged_blocks += 1
     :out_of_sequence(_, _, _, _) => @out_of_sequence += 1
     :too_long(_, _, _) => @too_long += 1
+    :rejected(_, _, _) => @rejected += 1
   }
 }
 
 pub spec fn Summary.fault_count(self) -> Int {
-  @broken_chains + @damaged_blocks + @out_of_sequence + @too_long
+  @broken_chains + @damaged_blocks + @out_of_sequence + @too_long + @rejected
 }
 
 pub fn Summary.has_faults(self) -> Bool {
   claim result == (@fault_count() > 0)
 
-  @broken_chains + @damaged_blocks + @out_of_sequence + @too_long > 0
+  @broken_chains + @damaged_blocks + @out_of_sequence + @too_long + @rejected > 0
 }
 
-pub fn Summary.text(self) -> Text {
+pub fn Summary.text(self, checks: Checks) -> Text {
   space = @output
   total = space.data_bytes + space.control_bytes + space.filler_bytes
   share = if total == 0 {
@@ -54,7 +58,7 @@ pub fn Summary.text(self) -> Text {
     " ({(100.0 * F64(space.data_bytes) / F64(total)).to_fixed(1)}%)"
   }
 
-  [
+  var lines: List<Text> = [
     "input:   {@input_bytes.with_noun("byte")} in {@input_blocks.with_noun("block")}",
     "output:  {total.with_noun("byte")} in {space.blocks.with_noun("block")}",
     "space:   {space.data_bytes.with_commas()} data{share}, "
@@ -63,5 +67,8 @@ pub fn Summary.text(self) -> Text {
     "faults:  {@broken_chains.with_noun("broken chain")}, "
       + "{@damaged_blocks.with_noun("damaged block")}, {@out_of_sequence.with_commas()} out of sequence, "
       + "{@too_long.with_noun("record")} too long",
-  ].join("\n")
+  ]
+
+  if checks.has_field() { lines.push("checks:  {@rejected.with_commas()} rejected") }
+  lines.join("\n")
 }

@@ -14,13 +14,17 @@ test "each total is printed in its own place" {
     damaged_blocks: 8,
     out_of_sequence: 9,
     too_long: 10,
+    rejected: 1100,
   }
 
-  expect summary.text() == """
+  expect summary.text(Checks {}) == """
     input:   3,000 bytes in 2 blocks
     output:  2,000 bytes in 6 blocks
     space:   1,500 data (75.0%), 300 control, 200 filler
     records: 5 written, 4 split
     faults:  7 broken chains, 8 damaged blocks, 9 out of sequence, 10 records too long
     """
+
+  expect summary.text(Checks { length: checks.Field { at: 0, width: 1 } })
+    == summary.text(Checks {}) + "\nchecks:  1,100 rejected"
 }
