@@ -1,7 +1,8 @@
 // Checks a complete return against what its own header states.
 import ./descriptor { Length }
+import ./serials { Roll, Serial }
 
-must not panic
+must only panic explicitly
 
 pub type Width = Int where 1 <= it <= 18
 
@@ -22,16 +23,30 @@ pub fn Field.end(self) -> Int { @at + @width }
 // The number that a return states, unless it's too short for the field or that isn't all digits.
 pub fn Field.read(self, header: [u8]) -> Int? { (try header.slice(@at, @end())).parse_digits(10) }
 
-pub type Rejection = unreadable | wrong_length(stated: Int, actual: Size)
+pub type Rejection =
+  | unreadable
+  | wrong_length(stated: Int, actual: Size)
+  | not_expected
+  | out_of_order
 
-pub data Checks { length: Field? = none }
+// Where returns state their serials, and the account of those that should arrive.
+pub data Serials { field: Field, roll: Roll }
 
-pub fn Checks.has_field(self) -> Bool { @length is not none }
+pub data Checks { length: Field? = none, serials: Serials? = none }
 
 // Why a return of this size has to be left out, if it does.
 pub fn Checks.rejection(self, header: [u8], size: Size) -> Rejection? {
-  var stated: Int = size
+  var stated: Int = size, serial = 0
   if @length is some(field) { stated = field.read(header) else return :unreadable }
+  if @serials is some(serials) { serial = serials.field.read(header) else return :unreadable }
   if stated != size { return :wrong_length(stated, size) }
+
+  roll = (try @serials).roll
+  if not roll.expects(serial) { return :not_expected }
+  if serial < roll.next() { return :out_of_order }
   none
+}
+
+pub fn Serials.serial_of(self, header: [u8]) -> Serial {
+  @field.read(header) else panic("the return passed the checks")
 }

@@ -28,3 +28,14 @@ test "a return has to be just as long as it states" {
   expect checks.rejection("1", 1) == :unreadable
   expect Checks {}.rejection("1", 1) is none
 }
+
+test "a return is rejected for the first reason that applies" {
+  var account = Serials { field: Field { at: 1, width: 1 }, roll: serials.parse("2-6", 1) }
+  expect account.roll.tick_off(account.serial_of("24")) == [serials.Run { first: 2, last: 3 }]
+  checks = Checks { length: Field { at: 0, width: 1 }, serials: account }
+  expect checks.rejection(each("9", "9x", "x1"), 2) == :unreadable
+  expect checks.rejection(each("91", "93", "95"), 2) == :wrong_length(9, 2)
+  expect checks.rejection(each("21", "27"), 2) == :not_expected
+  expect checks.rejection(each("22", "24"), 2) == :out_of_order
+  expect checks.rejection(each("25", "26"), 2) is none
+}

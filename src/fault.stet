@@ -2,8 +2,9 @@
 import codec
 import ./block { Flaw }
 import ./chain { Broken, Ending }
-import ./checks { Rejection }
+import ./checks { Rejection, Width }
 import ./numbering { Number }
+import ./serials
 
 // `offset` is a place in the input, and `header` is as much of the record's header as arrived.
 pub type Fault =
@@ -16,6 +17,7 @@ pub type Fault =
   | unfinished_block(offset: Size, pieces: Size)
   | bad_block_length(offset: Size, bytes_left: Size)
   | out_of_sequence(offset: Size, number: Number, expected: Number, is_dropped: Bool)
+  | missing(run: serials.Run, width: Width)
 
 // Whether it counts as a broken chain in the totals.
 pub spec fn Fault.is_broken_chain(self) -> Bool {
@@ -63,6 +65,7 @@ pub fn Fault.message(self) -> Text {
       "byte {offset}: block out of sequence: it's number {number}, and not {expected}; "
         + if is_dropped { "dropped it" } else { "went on from it" }
     }
+    :missing(run, width) => "missing {run.text(width)}"
   }
 }
 
@@ -72,6 +75,8 @@ fn reason(rejection: Rejection) -> Text {
     :wrong_length(stated, actual) => {
       "wrong length: it states {stated.with_noun("byte")}, and has {actual.with_commas()}"
     }
+    :not_expected => "not expected"
+    :out_of_order => "out of order"
   }
 }
 

@@ -28,6 +28,9 @@ test "the other faults" {
     == `byte 8: rejected "B2": unreadable; dropped it`
   expect Fault.rejected(8, :wrong_length(1500, 1100), "B2".bytes).message()
     == `byte 8: rejected "B2": wrong length: it states 1,500 bytes, and has 1,100; dropped it`
+  expect Fault.rejected(8, :not_expected, "B2".bytes).message().contains(": not expected;")
+  expect Fault.rejected(8, :out_of_order, "B2".bytes).message().contains(": out of order;")
+  expect Fault.missing(serials.Run { first: 4, last: 7 }, 4).message() == "missing 0004-0007"
   expect Fault.damaged_block(80, :overrun, 92).message()
     == "byte 80: damaged block: a piece runs past its end, at byte 92; dropped it"
   expect Fault.unfinished_block(80, 2).message()

@@ -3,11 +3,12 @@ import cli
 import io
 import system
 import unix { Stderr }
-import ./checks { Checks, Field }
+import ./checks { Checks, Field, Serials }
 import ./convention { Convention }
 import ./descriptor { Length }
 import ./reblock
 import ./receiver { Receiver }
+import ./serials
 import ./summary { Summary }
 
 // Repacks spanned records from one system's blocks into another's, and reports what's broken.
@@ -25,6 +26,8 @@ data Options {
   to: Text,                // the output's convention
   header: Length,          // how many bytes identify a record, and have to stay in one piece
   length_field: Text?,     // reject a record that isn't as long as these digits of its header state
+  serial_field: Text?,     // where its header states its serial
+  expected: Text?,         // the serials that should arrive, in order, such as 0004-0007,0009
   input: cli.FileOrDash,   // a file, or - for standard input
   output: cli.FileOrDash,  // a file, or - for standard output
 }
@@ -34,6 +37,8 @@ Options is cli.Cli {
   to as "--to SETTINGS",
   header as "--header N",
   length_field as "--length-field AT:WIDTH",
+  serial_field as "--serial-field AT:WIDTH",
+  expected as "--expect RUNS",
   input as "INPUT",
   output as "OUTPUT"
 }
@@ -109,8 +114,23 @@ fn parse_receiver(options: Options) -> Receiver {
   Receiver { convention: to, header_size: options.header }
 }
 
-fn parse_checks(options: Options) -> Checks {
-  Checks { length: parse_field("--length-field", options.length_field, options.header) }
+fn parse_checks(options: Options) -> Checks? {
+  length = parse_field("--length-field", options.length_field, options.header)
+  serials = parse_serials(options)
+  if length is none and serials is none { none } else { Checks { length, serials } }
+}
+
+fn parse_serials(options: Options) -> Serials? {
+  if (options.serial_field is none) != (options.expected is none) {
+    fail invalid("--serial-field and --expect need each other")
+  }
+
+  field = try parse_field("--serial-field", options.serial_field, options.header)
+  roll = serials.parse(try options.expected, field.width) catch e {
+    fail invalid("--expect {e.message}")
+  }
+
+  Serials { field, roll }
 }
 
 fn parse_field(option: Str, given: Str?, header_size: Length) -> Field? {

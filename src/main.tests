@@ -236,3 +236,67 @@ test "a field has to be well formed, and lie within the header" with scenarios {
     expect run_command("{to_24} --length-field 2:1 - -", input: "00008ab3^^^^^^^^").exit_code == 0
   })
 }
+
+const by_both = "{by_length} --serial-field 2:3"
+
+test "sound returns pass both checks, even with a header in two pieces" with scenarios {
+  with_tool(() => {
+    input = "0001611001:wages100081003001202:rent0001207003:x"
+    outcome = run_command("{text_to_text} {by_both} --expect 1-3 - -", input: input)
+    expect outcome.stdout
+      == "0001611001:wages^^^^^^^^0001510002:rent^^^^^^^^^0001207003:x^^^^^^^^^^^^"
+    expect outcome.exit_code == 0 and outcome.stderr.ends_with("checks:  0 rejected, 0 missing\n")
+  })
+}
+
+test "a return that's repeated or not expected is rejected" with scenarios {
+  with_tool(() => {
+    input = "0001207001:a0001207002:b0001207001:a0001207002:b0001207900:z0001207003:c"
+    outcome = run_command("{text_to_text} --serial-field 2:3 --expect 1-3 - -", input: input)
+    expect outcome.stdout == "0001207001:a0001207002:b0001207003:c^^^^^^^^^^^^"
+    expect outcome.exit_code == 1 and outcome.stderr.ends_with("checks:  3 rejected, 0 missing\n")
+    expect outcome.stderr.lines()[..3].join("\n") == """
+      reblock: byte 24: rejected "07001:": out of order; dropped it
+      reblock: byte 36: rejected "07002:": out of order; dropped it
+      reblock: byte 48: rejected "07900:": not expected; dropped it
+      """
+  })
+}
+
+test "missing serials are reported, and by themselves give the exit code 1" with scenarios {
+  with_tool(() => {
+    outcome =
+      run_command("{text_to_text} {by_both} --expect 1-5 - -", input: "0001207003:c0001207004:d")
+    expect outcome.exit_code == 1 and outcome.stderr.ends_with("checks:  0 rejected, 3 missing\n")
+    expect outcome.stderr.starts_with("reblock: missing 001-002\nreblock: missing 005\ninput:")
+  })
+}
+
+test "the serial's field and the runs need each other, and have to fit" with scenarios {
+  with_tool(() => {
+    (options, complaint) = each(
+      ("--serial-field 0:2", "--serial-field and --expect need each other"),
+      ("--expect 1", "--serial-field and --expect need each other"),
+      ("--serial-field 2:2 --expect 1", "--serial-field must lie within the header's 3 bytes"),
+      ("--serial-field 0:2 --expect 1-100", "--expect has a serial that doesn't fit the field"),
+      ("--serial-field 0:2 --expect 2,1", "--expect must have runs that rise without overlapping"),
+      (
+        "--serial-field 0:2 --expect=",
+        "--expect must be serials or runs of them, such as 0004-0007,0009",
+      ),
+    )
+
+    expect refusal("{to_24} {options} x out") == "reblock: {complaint} (see --help)"
+  })
+}
+
+test "a field that's past the header is refused, though the returns have it" with scenarios {
+  with_tool(() => {
+    outcome = run_command(
+      "--from {text_24} --to {text_24} --header 4 --serial-field 2:3 --expect 1-2 - -",
+      input: "0001207001:a0001207002:b",
+    )
+
+    expect outcome.exit_code == 2 and outcome.stdout == "" and outcome.stderr.contains("header")
+  })
+}

@@ -6,7 +6,7 @@ import file_changes { Spool }
 import io
 import ./block { Damage }
 import ./chain { Broken, Chain, awaits_last, is_open, shows_break }
-import ./checks { Checks }
+import ./checks { Checks, Width }
 import ./convention { Convention }
 import ./fault { Fault }
 import ./layout { Piece }
@@ -14,6 +14,7 @@ import ./numbering { Number }
 import ./packer { Packer }
 import ./receiver { Receiver }
 import ./sequence { Sequence }
+import ./serials { Run, Serial }
 import ./summary { Summary }
 
 // Two blocks of the largest size.
@@ -24,7 +25,7 @@ pub fn reblock(
   edit input: io.Reader,
   sender: Convention,
   receiver: Receiver,
-  checks: Checks,
+  checks: Checks?,
   spool_folder: Path,
   emit: fn([u8]) fails io.Error,
   report: fn(Fault),
@@ -41,6 +42,10 @@ pub fn reblock(
 
     job.take_input(edit input, edit spool, emit, report)
     job.packer.finish(emit)
+    if job.checks?.serials is some(serials) {
+      job.report_missing(serials.roll.rest(), serials.field.width, report)
+    }
+
     Summary { ..job.summary, input_bytes: input.position(), output: job.packer.writer.space }
   })
 }
@@ -56,7 +61,7 @@ fn skip_rest(edit input: io.Reader) -> Size {
 type Job {
   sender: Convention,
   receiver: Receiver,
-  checks: Checks,
+  checks: Checks?,
   sequence: Sequence,
   chain: Chain,
   packer: Packer,
@@ -319,6 +324,7 @@ fn Job.take_piece(
     } else {
       @packer.begin(data.size, emit)
       @packer.add(data, emit)
+      if @checks?.serials is some(serials) { @tick_off(serials.serial_of(data), report) }
     }
     :start => {
       spool.clear()
@@ -334,6 +340,7 @@ fn Job.take_piece(
         @note(fault, report)
       } else {
         @release(edit spool, emit)
+        if @checks?.serials is some(serials) { @tick_off(serials.serial_of(@header), report) }
       }
     }
     :drop => {}
@@ -343,14 +350,14 @@ fn Job.take_piece(
 // Why a complete record has to be left out, if it does. `start` has at least its header.
 inline fn refusal(
   receiver: Receiver,
-  checks: Checks,
+  checks: Checks?,
   offset: Size,
   size: Size,
   start: [u8],
   is_suspect: Bool,
 ) -> Fault? {
   spec is_trusted = size > 0 and not is_suspect
-  spec passes = checks.rejection(start.first_items(receiver.header_size), size) is none
+  spec passes = checks?.rejection(start.first_items(receiver.header_size), size) is none
   claim match result {
     some(:rejected(_, _, _)) => is_trusted and not passes
     some(:too_long(_, _, _)) => is_trusted and passes and not receiver.accepts(size)
@@ -361,7 +368,10 @@ inline fn refusal(
   header = start.first_items(receiver.header_size)
   if size == 0 { return :empty_record(offset) }
   if is_suspect { return :held_back(offset, size, header) }
-  if checks.rejection(header, size) is some(why) { return :rejected(offset, why, header) }
+  if checks is some(given) and given.rejection(header, size) is some(why) {
+    return :rejected(offset, why, header)
+  }
+
   if not receiver.accepts(size) { return :too_long(offset, size, header) }
   none
 }
@@ -378,6 +388,17 @@ fn Job.release(edit self, edit spool: Spool, emit: fn([u8]) fails io.Error) {
   @packer.begin(spool.size, emit)
   var at: Size = 0
   while spool.next(edit at) is some(part) { @packer.add(part, emit) }
+}
+
+// Notes that a record is written, and reports the serials that can't be any more.
+fn Job.tick_off(edit self, serial: Serial, report: fn(Fault)) {
+  edit checks = @checks else return
+  edit serials = checks.serials else return
+  @report_missing(serials.roll.tick_off(serial), serials.field.width, report)
+}
+
+fn Job.report_missing(edit self, runs: [Run], width: Width, report: fn(Fault)) {
+  for run in runs { @note(:missing(run, width), report) }
 }
 
 // Reports a fault in the blocks, and breaks any chain that would reach across it.

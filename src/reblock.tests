@@ -15,7 +15,7 @@ fn run(
   to: Str,
   header_size: HeaderSize,
   input: [u8],
-  checks: Checks = Checks {},
+  checks: Checks? = none,
 ) -> Outcome {
   Fs.files["in"] = input
   var reader = io.reader("in"), output = List<u8>(), faults = List<Fault>()

@@ -8,7 +8,7 @@ must not panic
 pub data Receiver { convention: Convention, header_size: Length }
   where header_size <= convention.capacity()
 
-pub fn Receiver.accepts(self, record_size: Size) -> Bool {
+pub inline fn Receiver.accepts(self, record_size: Size) -> Bool {
   claim result == (@fits_empty_block(record_size) or @convention.split != :never)
 
   @convention.split is not :never or record_size <= @convention.capacity()

@@ -12,6 +12,8 @@ pub data Space {
   filler_bytes: Size = 0,
 }
 
+pub type SerialCount = Int where 0 <= it <= 1_000_000_000_000_000_000
+
 pub data Summary {
   input_blocks: Size = 0,
   input_bytes: Size = 0,
@@ -21,13 +23,16 @@ pub data Summary {
   out_of_sequence: Size = 0,
   too_long: Size = 0,
   rejected: Size = 0,
+  missing: SerialCount = 0,
 }
 
 pub fn Summary.count(edit self, fault: Fault) {
-  claim @has_faults() and @fault_count() == (old self).fault_count() + 1
+  spec amount = if fault is :missing(run, _) { run.size() } else { 1 }
+  claim @has_faults() and @fault_count() == (old self).fault_count() + amount
   claim @broken_chains == old @broken_chains + Int(fault.is_broken_chain())
   claim @too_long == old @too_long + Int(fault is :too_long(_, _, _))
   claim @rejected == old @rejected + Int(fault is :rejected(_, _, _))
+  claim @missing == old @missing + if fault is :missing(_, _) { amount } else { 0 }
 
   match fault {
     :broken_chain(_, _) | :held_back(_, _, _) | :empty_record(_) => @broken_chains += 1
@@ -36,20 +41,21 @@ pub fn Summary.count(edit self, fault: Fault) {
     :out_of_sequence(_, _, _, _) => @out_of_sequence += 1
     :too_long(_, _, _) => @too_long += 1
     :rejected(_, _, _) => @rejected += 1
+    :missing(run, _) => @missing += run.size()
   }
 }
 
 pub spec fn Summary.fault_count(self) -> Int {
-  @broken_chains + @damaged_blocks + @out_of_sequence + @too_long + @rejected
+  @broken_chains + @damaged_blocks + @out_of_sequence + @too_long + @rejected + @missing
 }
 
 pub fn Summary.has_faults(self) -> Bool {
   claim result == (@fault_count() > 0)
 
-  @broken_chains + @damaged_blocks + @out_of_sequence + @too_long + @rejected > 0
+  @broken_chains + @damaged_blocks + @out_of_sequence + @too_long + @rejected + @missing > 0
 }
 
-pub fn Summary.text(self, checks: Checks) -> Text {
+pub fn Summary.text(self, checks: Checks?) -> Text {
   space = @output
   total = space.data_bytes + space.control_bytes + space.filler_bytes
   share = if total == 0 {
@@ -69,6 +75,10 @@ pub fn Summary.text(self, checks: Checks) -> Text {
       + "{@too_long.with_noun("record")} too long",
   ]
 
-  if checks.has_field() { lines.push("checks:  {@rejected.with_commas()} rejected") }
+  if checks is some(given) {
+    missing = if given.serials is none { "" } else { ", {@missing.with_commas()} missing" }
+    lines.push("checks:  {@rejected.with_commas()} rejected{missing}")
+  }
+
   lines.join("\n")
 }

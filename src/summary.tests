@@ -1,3 +1,6 @@
+import ./checks { Field, Serials }
+import ./serials
+
 test "each total is printed in its own place" {
   summary = Summary {
     input_blocks: 2,
@@ -15,9 +18,10 @@ test "each total is printed in its own place" {
     out_of_sequence: 9,
     too_long: 10,
     rejected: 1100,
+    missing: 1200,
   }
 
-  expect summary.text(Checks {}) == """
+  expect summary.text(none) == """
     input:   3,000 bytes in 2 blocks
     output:  2,000 bytes in 6 blocks
     space:   1,500 data (75.0%), 300 control, 200 filler
@@ -25,6 +29,8 @@ test "each total is printed in its own place" {
     faults:  7 broken chains, 8 damaged blocks, 9 out of sequence, 10 records too long
     """
 
-  expect summary.text(Checks { length: checks.Field { at: 0, width: 1 } })
-    == summary.text(Checks {}) + "\nchecks:  1,100 rejected"
+  field = Field { at: 0, width: 1 }
+  expect summary.text(Checks { length: field }) == summary.text(none) + "\nchecks:  1,100 rejected"
+  expect summary.text(Checks { serials: Serials { field, roll: serials.parse("1", 1) } })
+    == summary.text(none) + "\nchecks:  1,100 rejected, 1,200 missing"
 }
