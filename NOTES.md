@@ -68,5 +68,6 @@ None.
 - A missing run is reported as soon as a later serial is written, or else at the end of the input,
   so its line stands among those of the other faults.
 - FILE may not be OUTPUT even if that's a pipe, a terminal or `-`, nor INPUT, on OUTPUT's terms.
+  If that only shows once OUTPUT is written, as on a disk that ignores case, it's refused then.
 - If the list can't be kept or saved, the run still writes OUTPUT and the whole report, leaves FILE
   as it was, and exits with 3.

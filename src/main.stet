@@ -1,11 +1,14 @@
 // reblock --from SETTINGS --to SETTINGS --header N [CHECKS] INPUT OUTPUT
 import cli
+import file_changes { Spool }
+import file_details
 import io
 import system
 import unix { Stderr }
 import ./checks { Checks, Field, Serials }
 import ./convention { Convention }
 import ./descriptor { Length }
+import ./fault { Fault }
 import ./reblock
 import ./receiver { Receiver }
 import ./serials
@@ -22,13 +25,14 @@ import ./summary { Summary }
 //   sized=no|yes              whether a block begins with its length, and isn't filled up
 //   numbered=no|yes           whether blocks have numbers, which show if one is lost
 data Options {
-  from: Text,              // the input's convention
-  to: Text,                // the output's convention
-  header: Length,          // how many bytes identify a record, and have to stay in one piece
-  length_field: Text?,     // reject a record that isn't as long as these digits of its header state
-  serial_field: Text?,     // where its header states its serial
-  expected: Text?,         // the serials that should arrive, in order, such as 0004-0007,0009
-  input: cli.FileOrDash,   // a file, or - for standard input
+  from: Text,  // the input's convention
+  to: Text,  // the output's convention
+  header: Length,  // how many bytes identify a record, and have to stay in one piece
+  length_field: Text?,  // reject a record that isn't as long as these digits of its header state
+  serial_field: Text?,  // where its header states its serial
+  expected: Text?,  // the serials that should arrive, in order, such as 0004-0007,0009
+  missing: cli.FileOrDash?,  // where to list the serials to ask for again, or - for standard output
+  input: cli.FileOrDash,  // a file, or - for standard input
   output: cli.FileOrDash,  // a file, or - for standard output
 }
 
@@ -39,6 +43,7 @@ Options is cli.Cli {
   length_field as "--length-field AT:WIDTH",
   serial_field as "--serial-field AT:WIDTH",
   expected as "--expect RUNS",
+  missing as "--missing FILE",
   input as "INPUT",
   output as "OUTPUT"
 }
@@ -49,6 +54,9 @@ type Report { is_whole: Bool = true }
 fn Report.print(edit self, text: Str) {
   if Stderr.write("{text}\n") is :failed(_) { @is_whole = false }
 }
+
+// A list of missing serials that's longer than this waits in a temporary file.
+const list_memory = 128 * 1024
 
 fn main() -> u8 {
   options = cli.read<Options>("reblock") catch e { return cli.report(e) }
@@ -65,6 +73,9 @@ fn main() -> u8 {
 }
 
 fn run(options: Options, edit report: Report) -> Summary {
+  // The list is never saved before OUTPUT is complete.
+  claim before save_list(_, _) { io.save_or_print returned _ }
+
   sender = parse_convention("--from", options.from)
   receiver = parse_receiver(options)
   checks = parse_checks(options)
@@ -72,22 +83,67 @@ fn run(options: Options, edit report: Report) -> Summary {
 
   // The input is the only copy of whatever gets dropped.
   if are_one_file(input, output) { fail invalid("OUTPUT is the same file as INPUT") }
+  if options.missing is some(file) { check_list_path(file.path(), input, output) }
 
-  var reader = io.reader_or_stdin(input), totals = Summary {}
-  io.save_or_print(output, emit => {
-    totals = reblock.reblock(
-      edit reader,
-      sender,
-      receiver,
-      checks,
-      io.temp_folder(),
-      emit,
-      fault => { report.print("reblock: {fault.message()}") },
-    )
+  var reader = io.reader_or_stdin(input), totals = Summary {}, list_error: io.Error? = none
+  folder = io.temp_folder()
+  file_changes.spool_with(folder, list_memory, (edit list) => {
+    io.save_or_print(output, emit => {
+      totals = reblock.reblock(edit reader, sender, receiver, checks, folder, emit, fault => {
+        report.print("reblock: {fault.message()}")
+        if options.missing is not none { add_to_list(fault, edit list, edit list_error) }
+      })
+    })
+
+    report.print(totals.text(checks))
+    if list_error is some(e) { fail e }
+    if options.missing is some(file) {
+      // Two names may only turn out to be one now, as on a disk that ignores case.
+      check_list_path(file.path(), input, output)
+      save_list(file.path(), edit list)
+    }
   })
 
-  report.print(totals.text(checks))
   totals
+}
+
+// The report has the list too, so the run goes on even if it can't be kept.
+fn add_to_list(fault: Fault, edit list: Spool, edit error: io.Error?) {
+  :missing(missing, width) = fault else return
+  if error is none {
+    list.add("{missing.text(width)}\n") catch e { error = e }
+  }
+}
+
+fn save_list(path: Path?, edit list: Spool) {
+  var at: Size = 0
+  if path is none {
+    // Unlike a print, this fails if the pipe is closed, and doesn't end the program with 141.
+    while list.next(edit at) is some(part) { io.write_stdout(part) }
+  } else {
+    io.save_or_print(path, add => while list.next(edit at) is some(part) { add(part) })
+  }
+}
+
+fn check_list_path(list: Path?, input: Path?, output: Path?) {
+  if are_one_file(input, list) or will_be_one_file(input, list) {
+    fail invalid("--missing is the same file as INPUT")
+  }
+
+  // Even in a socket or a terminal, the list would seem to be more blocks.
+  if (output is none and list is none)
+      or io.is_same_file(output else "/dev/stdout", list else "/dev/stdout")
+      or will_be_one_file(output, list) {
+    fail invalid("--missing is the same file as OUTPUT")
+  }
+}
+
+// Whether there's no file at either path yet, and saving to both would make just one.
+fn will_be_one_file(first: Path?, second: Path?) -> Bool {
+  (some(one), some(other)) = (first, second) else return false
+  if io.stat(one) is not none or io.stat(other) is not none { return false }
+  (place, other_place) = (file_details.resolve_link(one), file_details.resolve_link(other))
+  io.is_within(place, other_place) and io.is_within(other_place, place)
 }
 
 // A missing path stands for a standard stream, which the shell may have redirected to a file.
@@ -123,6 +179,10 @@ fn parse_checks(options: Options) -> Checks? {
 fn parse_serials(options: Options) -> Serials? {
   if (options.serial_field is none) != (options.expected is none) {
     fail invalid("--serial-field and --expect need each other")
+  }
+
+  if options.missing is not none and options.expected is none {
+    fail invalid("--missing needs --expect")
   }
 
   field = try parse_field("--serial-field", options.serial_field, options.header)

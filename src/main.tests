@@ -276,6 +276,7 @@ test "the serial's field and the runs need each other, and have to fit" with sce
   with_tool(() => {
     (options, complaint) = each(
       ("--serial-field 0:2", "--serial-field and --expect need each other"),
+      ("--length-field 0:2 --missing list", "--missing needs --expect"),
       ("--expect 1", "--serial-field and --expect need each other"),
       ("--serial-field 2:2 --expect 1", "--serial-field must lie within the header's 3 bytes"),
       ("--serial-field 0:2 --expect 1-100", "--expect has a serial that doesn't fit the field"),
@@ -298,5 +299,108 @@ test "a field that's past the header is refused, though the returns have it" wit
     )
 
     expect outcome.exit_code == 2 and outcome.stdout == "" and outcome.stderr.contains("header")
+  })
+}
+
+// Expects a run with faults to print just this list, and to end its totals with these counts.
+fn expect_list(options: Str, input: Str, list: Str, counts: Str) {
+  outcome = run_command("{options} --missing - - out", input: input)
+
+  expect outcome.stdout == list
+  expect outcome.exit_code == 1 and outcome.stderr.ends_with("checks:  {counts} missing\n")
+  expect outcome.stderr.lines().filter_map(line => line.strip_prefix("reblock: missing "))
+    == list.lines()
+}
+
+test "the list has both returns that were joined, and one that never came" with scenarios {
+  with_tool(() => {
+    expect_list("{text_to_text} {by_both} --expect 1-5", joined, "002-003\n005\n", "1 rejected, 3")
+    expect scenarios.read_file("out") == joined_output
+  })
+}
+
+test "the list has returns that are too long, of the wrong length or unreadable" with scenarios {
+  with_tool(() => {
+    expect_list(
+      "--from {text_24} --to block=16,length=decimal,split=never --header 6 {by_both} --expect 1-6",
+      "0002015006:dividends^^^^0002016005:dividends^^^^00012 7004:d000090400^^^0001207001:a0001207003:c",
+      "002\n004-006\n",
+      "3 rejected, 4",
+    )
+  })
+}
+
+test "the list has returns that are held back or damaged, and joins runs that touch"
+    with scenarios {
+  with_tool(() => {
+    expect_list(
+      "{text_to_text} {by_both} --expect 002-003,004,007,009",
+      "0001207002:b0001207003:cX001207004:d^^^^^^^^^^^^0001207009:i^^^^^^^^^^^^",
+      "003-004\n007\n",
+      "0 rejected, 3",
+    )
+  })
+}
+
+test "every serial of 18 digits may be expected" with scenarios {
+  with_tool(() => {
+    expect_list(
+      "--from {text_24} --to {text_24} --header 18 --serial-field 0:18 --expect 0-999999999999999999",
+      "00024000000000000000007:",
+      "000000000000000000-000000000000000006\n000000000000000008-999999999999999999\n",
+      "0 rejected, 999,999,999,999,999,999",
+    )
+  })
+}
+
+// The sample's returns have the serials 1, 2 and 3.
+const by_serial = "{to_24} --serial-field 1:1 --expect"
+
+test "the list replaces its file, even if it's empty" with scenarios {
+  with_tool(() => {
+    expect run_command("{by_serial} 0-5 --missing list in out").exit_code == 1
+    expect scenarios.read_file("list") == "0\n4-5\n"
+    expect run_command("{by_serial} 1-3 --missing list in -") == CommandResult {
+      stdout: sample_in_24,
+      stderr: "{sample_summary}checks:  0 rejected, 0 missing\n",
+    }
+
+    expect scenarios.read_file("list") == ""
+  })
+}
+
+test "the list may not be the input or the output, even one that isn't there yet" with scenarios {
+  with_tool(() => {
+    expect refusal("{by_serial} 1 --missing {each("./in in out", "./new new out")}")
+      == "reblock: --missing is the same file as INPUT (see --help)"
+    expect refusal("{by_serial} 1 --missing {each("./out in out", "./new in new", "- in -")}")
+      == "reblock: --missing is the same file as OUTPUT (see --help)"
+    expect scenarios.read_file("in") == sample and scenarios.read_file("new") is none
+  })
+}
+
+test "if the list can't be saved, the output and the report are still whole" with scenarios {
+  with_tool(() => {
+    expect run_command("{by_serial} 1-4 --missing x/list in out") == CommandResult {
+      exit_code: 3,
+      stderr: "reblock: missing 4\n{sample_summary}checks:  0 rejected, 1 missing\n"
+        + "reblock: \"x/list\": no such file or folder\n",
+    }
+
+    expect scenarios.read_file("out") == sample_in_24
+  })
+}
+
+test "if the output can't be saved, there's no list" with scenarios {
+  with_tool(() => {
+    outcome = run_command("{by_serial} 0-4 --missing {each("-", "out")} in x/new")
+    expect outcome.exit_code == 3 and outcome.stdout == "" and scenarios.read_file("out") == "old"
+  })
+}
+
+test "whatever fails, the list is the old file or the whole new one" with scenarios {
+  with_tool(() => {
+    scenarios.write_file("list", "old")
+    check_all_or_nothing("{by_serial} 0-4 --missing list in out", ignored_files: ["out"])
   })
 }
