@@ -37,12 +37,12 @@ def command(source, target):
     return [os.environ["PROGRAM"], "--from", source, "--to", target, "--header", "8"]
 
 
-def run(source, target, is_piped):
+def run(source, target, options, is_piped):
     """Returns the peak memory, the exit code and the summary of a run on the file "in"."""
     feeder = subprocess.Popen(["cat", "in"], stdout=subprocess.PIPE) if is_piped else None
     with open("report", "wb") as report:
         program = subprocess.Popen(
-            command(source, target) + (["-", "-"] if is_piped else ["in", "out"]),
+            command(source, target) + options + (["-", "-"] if is_piped else ["in", "out"]),
             stdin=feeder.stdout if feeder else subprocess.DEVNULL,
             stdout=subprocess.DEVNULL,
             stderr=report,
@@ -83,14 +83,14 @@ idle = idle_kb()
 assert idle > 0
 
 
-def check(name, parts, code, summary, source=f"block={BLOCK}", target="block=4096"):
+def check(name, parts, code, summary, source=f"block={BLOCK}", target="block=4096", options=""):
     """`parts` are pairs of some bytes and how many times the input has them."""
     with open("in", "wb") as file:
         for data, count in parts:
             for _ in range(count):
                 file.write(data)
     for is_piped in [False, True]:
-        peak, actual_code, report = run(source, target, is_piped)
+        peak, actual_code, report = run(source, target, options.split(), is_piped)
         print(f"{name}, {'piped' if is_piped else 'in files'}: {peak} KB, and {idle} KB when idle")
         assert actual_code == code and summary in report, (name, actual_code, report)
         assert peak <= idle + ALLOWED_GROWTH_KB, f"{name}: memory grew from {idle} to {peak} KB"
@@ -151,3 +151,30 @@ check(
     source="block=20,numbered=yes",
     target="block=12,split=never",
 )
+
+# Only every third serial arrives, and each comes twice, so the list has 9 MB.
+serials = range(0, 1_500_000, 3)
+check(
+    "a long list of missing serials",
+    [(b"".join(2 * (piece(WHOLE, 8)[:4] + b"%08d" % serial) for serial in serials), 1)],
+    1,
+    "500,000 rejected, 1,000,000 missing",
+    source="block=12",
+    options="--serial-field 0:8 --expect 0-1499999 --missing list",
+)
+with open("list") as saved:
+    assert saved.read() == "".join(f"{serial + 1:08}-{serial + 2:08}\n" for serial in serials)
+
+# With nowhere to hold that list, the output is still written, and the list's file is left alone.
+os.remove("out")
+with open("list", "w") as saved:
+    saved.write("old")
+failed = subprocess.run(
+    command("block=12", "block=12")
+    + "--serial-field 0:8 --expect 0-1499999 --missing list in out".split(),
+    stderr=subprocess.DEVNULL,
+    env={**os.environ, "TMPDIR": os.path.abspath("missing")},
+)
+with open("list") as saved:
+    assert failed.returncode == 3 and saved.read() == "old"
+assert os.path.getsize("out") == 12 * len(serials)

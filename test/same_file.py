@@ -79,3 +79,64 @@ keyboard, terminal = pty.openpty()
 os.write(keyboard, b"\x04")
 assert run("- -", stdin=terminal, stdout=terminal).returncode == 0
 assert run("- - < /dev/null > /dev/null").returncode == 0
+
+# The list of missing serials may be neither of them, even if the output isn't there yet.
+LIST = "--serial-field 1:1 --expect 1-2 --missing"
+
+
+def both_ways(first, second, order):
+    """The operands in this order, and then the redirections."""
+    return " ".join([order.format(first[0], second[0]), first[1], second[1]])
+
+
+def named(way, name):
+    return [part.format(name) for part in way]
+
+
+for source, target in itertools.product(INPUTS, OUTPUTS):
+    make("in", SENT)
+    arguments = both_ways(named(source, "in"), named(target, "in"), "{1} {0} out")
+    outcome = run(f"{LIST} {arguments}")
+    assert outcome.returncode == 2 and b"same file as INPUT" in outcome.stderr, arguments
+    assert contents("in") == [SENT, SENT], arguments
+
+for output, target in itertools.product(OUTPUTS, OUTPUTS):
+    make("out", b"old")
+    arguments = both_ways(named(output, "out"), named(target, "out"), "{1} in {0}")
+    outcome = run(f"{LIST} {arguments}")
+    assert outcome.returncode == 2 and b"same file as OUTPUT" in outcome.stderr, arguments
+    assert contents("out") == [b"old", b"old"], arguments
+
+os.mkdir("folder")
+os.symlink(".", "here")
+os.symlink("new", "new.soft")
+os.symlink("../new.soft", "folder/new.soft")
+NEW = ["new", os.path.abspath("new"), "folder/../new", "here/new", "new.soft", "folder/new.soft"]
+for output, target in itertools.product(NEW, NEW):
+    assert run(f"{LIST} {target} in {output}").returncode == 2, (output, target)
+    assert not os.path.exists("new"), (output, target)
+
+for output, target in itertools.product(["-", "/dev/stdout"], repeat=2):
+    for stream in [subprocess.PIPE, theirs, terminal]:
+        assert run(f"{LIST} {target} in {output}", stdout=stream).returncode == 2, (output, target)
+
+# Other files are fine, though one has the same name, and a terminal may give the input too.
+assert run(f"{LIST} folder/new in new.soft").returncode == 1
+assert [pathlib.Path(path).read_bytes() for path in ["new", "folder/new"]] == [REPACKED, b"2\n"]
+os.write(keyboard, b"\x04")
+assert run(f"{LIST} - - out", stdin=terminal, stdout=terminal).returncode == 1
+
+# A name that only comes to be the output's during the run doesn't replace it.
+line = f"{COMMAND} {LIST} late - out"
+with subprocess.Popen(line, shell=True, stdin=subprocess.PIPE, stderr=subprocess.PIPE) as program:
+    program.stdin.write(SENT + b"00008C3:^^^^^^^^" * 3)
+    program.stdin.flush()
+    program.stderr.readline()  # The first fault shows that the run has begun.
+    os.symlink("out", "late")
+    program.communicate(timeout=60)
+assert program.returncode == 2 and pathlib.Path("out").read_bytes() == REPACKED
+
+# A pipe that's closed can't take the list.
+reader, writer = os.pipe()
+os.close(reader)
+assert run(f"{LIST} - in out", stdout=writer).returncode == 3
