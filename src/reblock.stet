@@ -57,7 +57,7 @@ fn skip_rest(edit input: io.Reader) -> Size {
   input.position() - start
 }
 
-// `record_offset` and `header` are those of the record in the spool.
+// `record_offset` and `header` are those of the record in the spool, and `held` is its data.
 type Job {
   sender: Convention,
   receiver: Receiver,
@@ -67,16 +67,21 @@ type Job {
   packer: Packer,
   record_offset: Size = 0,
   header: List<u8> = [],
+  held: ProofOnly<List<u8>> = proof_only([]),
   summary: Summary = Summary {},
 }
   claim @sequence.notation == @sender.format.notation and @packer.receiver == @receiver
+
+  // The header is the same wherever the record was cut.
+  claim @header == @held.first_items(@receiver.header_size)
 
   // The sequence allows for a damaged block's number, so no chain may be open after one.
   claim @sequence.unread == 0 or @chain.marks == [] or not @sender.framing.is_numbered
 
 // While a chain is open, the spool has as many bytes as its pieces had.
 spec fn Job.is_held_in(self, spool: Spool) -> Bool {
-  not awaits_last(@chain.marks) or spool.size == @chain.pending_bytes()
+  not awaits_last(@chain.marks)
+    or (spool.size == @chain.pending_bytes() and spool.size == @held.size)
 }
 
 fn Job.take_input(
@@ -284,6 +289,13 @@ fn Job.take_piece(
     - piece.start
     + if ends_chain { (old @chain).pending_bytes() } else { 0 }
   spec is_trusted = ends_record and record_size > 0 and not is_suspect
+  spec piece_data = bytes[piece.start..piece.end]
+  spec record = if ends_chain { old @held + piece_data } else { piece_data }
+  spec passes = if old @checks is some(checks) {
+    checks.admits(record.first_items(old @receiver.header_size), record_size)
+  }
+
+  spec is_written = is_trusted and passes and (old @receiver).accepts(record_size)
 
   // Nothing is written but a whole piece, or a chain that this piece completes, and not even those
   // if they're empty or the piece is suspect.
@@ -291,8 +303,17 @@ fn Job.take_piece(
     identical(@packer, old @packer) and @summary.too_long == old @summary.too_long
   }
 
+  // One that the checks reject is counted as that, and as nothing else.
+  claim if succeeds {
+    @summary.rejected == old @summary.rejected + Int(is_trusted and not passes)
+  }
+
+  claim if succeeds and is_trusted and not passes {
+    identical(@packer, old @packer) and @summary.too_long == old @summary.too_long
+  }
+
   // Each of the others is written once, unless the receiver can't take it, and then it's counted.
-  claim if succeeds and is_trusted {
+  claim if succeeds and is_trusted and passes {
     if @receiver.accepts(record_size) {
       @packer.sizes == old @packer.sizes + [record_size]
     } else {
@@ -300,8 +321,29 @@ fn Job.take_piece(
     }
   }
 
-  claim if succeeds and is_trusted and piece.mark == :whole and @receiver.accepts(record_size) {
+  claim if succeeds and is_written and piece.mark == :whole {
     @packer.writer.added == old @packer.writer.added + bytes[piece.start..piece.end]
+  }
+
+  // The data that's held is that of the open chain's pieces, joined.
+  claim if succeeds and awaits_last(@chain.marks) {
+    @held == if piece.mark == :first { piece_data } else { old @held + piece_data }
+  }
+
+  // Whatever is written is as long as it states.
+  claim if succeeds and is_written and @checks?.length is some(field) {
+    field.stated_in(record) == record.size and record.size == record_size
+  }
+
+  // A serial is ticked off just when the record that states it is written.
+  claim @checks?.length == (old @checks)?.length
+  claim if succeeds and (old @checks)?.serials is some(before) {
+    @checks?.serials is some(after)
+      and if is_written {
+        before.field.stated_in(record) is some(serial) and after.is_after(before, serial)
+      } else {
+        identical(after, before)
+      }
   }
 
   // Each chain that turns out to be broken, empty or held back is counted, and no other.
@@ -314,6 +356,7 @@ fn Job.take_piece(
   claim @sender == old @sender and @sequence == old @sequence
   claim if succeeds { @is_held_in(spool) }
 
+  proof checks.a_header_speaks_for_its_record(record, @receiver.header_size)
   offset = block_offset + piece.offset
   data = bytes[piece.start..piece.end]
   step = @chain.follow(piece.mark, offset, data.size)
@@ -329,6 +372,7 @@ fn Job.take_piece(
     :start => {
       spool.clear()
       @header.clear()
+      @held = proof_only([])
       @record_offset = offset
       @hold(data, edit spool)
     }
@@ -357,7 +401,10 @@ inline fn refusal(
   is_suspect: Bool,
 ) -> Fault? {
   spec is_trusted = size > 0 and not is_suspect
-  spec passes = checks?.rejection(start.first_items(receiver.header_size), size) is none
+  spec passes = if checks is some(given) {
+    given.admits(start.first_items(receiver.header_size), size)
+  }
+
   claim match result {
     some(:rejected(_, _, _)) => is_trusted and not passes
     some(:too_long(_, _, _)) => is_trusted and passes and not receiver.accepts(size)
@@ -377,13 +424,20 @@ inline fn refusal(
 }
 
 fn Job.hold(edit self, data: [u8], edit spool: Spool) {
+  proved require spool.size + data.size <= 1 << 56  // A spool counts no further.
+  claim identical(self, Job { ..old self, header: @header, held: @held })
+  claim @held == old @held + data
+  claim if succeeds { spool.size == old spool.size + data.size }
+
   @header.extend(data.first_items(@receiver.header_size - @header.size))
+  @held = proof_only(@held + data)
   spool.add(data)
 }
 
 fn Job.release(edit self, edit spool: Spool, emit: fn([u8]) fails io.Error) {
   proved require spool.size > 0
   claim if succeeds { @packer.sizes == old @packer.sizes + [old spool.size] }
+  claim identical(self, Job { ..old self, packer: @packer })
 
   @packer.begin(spool.size, emit)
   var at: Size = 0
@@ -392,12 +446,27 @@ fn Job.release(edit self, edit spool: Spool, emit: fn([u8]) fails io.Error) {
 
 // Notes that a record is written, and reports the serials that can't be any more.
 fn Job.tick_off(edit self, serial: Serial, report: fn(Fault)) {
+  proved require @checks?.serials is some(given)
+    and given.roll.expects(serial)
+    and serial >= given.roll.next()
+
+  claim identical(self, Job { ..old self, checks: @checks, summary: @summary })
+  claim @summary == Summary { ..old @summary, missing: @summary.missing }
+  claim @checks?.length == (old @checks)?.length
+  claim (old @checks)?.serials is some(before)
+    and @checks?.serials is some(after)
+    and after.is_after(before, serial)
+
   edit checks = @checks else return
   edit serials = checks.serials else return
   @report_missing(serials.roll.tick_off(serial), serials.field.width, report)
 }
 
 fn Job.report_missing(edit self, runs: [Run], width: Width, report: fn(Fault)) {
+  claim identical(self, Job { ..old self, summary: @summary })
+  claim @summary == Summary { ..old @summary, missing: @summary.missing }
+  claim @summary.missing == old @summary.missing + runs.sum(run => run.size())
+
   for run in runs { @note(:missing(run, width), report) }
 }
 
@@ -416,7 +485,8 @@ fn Job.interrupt(edit self, fault: Fault, report: fn(Fault)) {
 
 fn Job.report_broken(edit self, found: Broken?, report: fn(Fault)) {
   claim @summary.broken_chains == old @summary.broken_chains + Int(found is not none)
-  claim @summary.too_long == old @summary.too_long
+  claim @summary.too_long == old @summary.too_long and @summary.rejected == old @summary.rejected
+  claim identical(self, Job { ..old self, summary: @summary })
 
   broken = found else return
   @note(:broken_chain(broken, if broken.run.has_first { @header } else { [] }), report)
