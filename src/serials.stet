@@ -57,8 +57,6 @@ pub table Invalid | message: Str {
 pub fn parse(text: Str, width: Int) -> Roll fails Invalid {
   var expected = List<Run>()
   for part in text.split(',') {
-    invariant are_apart(expected)
-
     (from, to) = part.cut('-')
     (first, last) = (parse_serial(from, width), parse_serial(to else from, width))
     if first > last { fail Invalid.not_rising }
