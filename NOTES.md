@@ -71,3 +71,5 @@ None.
   If that only shows once OUTPUT is written, as on a disk that ignores case, it's refused then.
 - If the list can't be kept or saved, the run still writes OUTPUT and the whole report, leaves FILE
   as it was, and exits with 3.
+- A closed pipe gives the exit code 3 for `--missing -`. If it's named as /dev/stdout, it ends the
+  program with 141, as it does for OUTPUT.

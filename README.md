@@ -6,9 +6,10 @@ prints those and the space used. It streams, and its memory doesn't grow with a 
 
 Build it with `stet build -o reblock`.
 
-    reblock --from SETTINGS --to SETTINGS --header N INPUT OUTPUT
+    reblock --from SETTINGS --to SETTINGS --header N [CHECKS] INPUT OUTPUT
 
 The first N bytes of a record identify it, and are kept in one piece. INPUT and OUTPUT may be `-`.
+CHECKS are the options under "Checking returns by their headers".
 
 ## An example
 Here are three returns in blocks of 16 bytes, and the block with the end of the third is missing.
@@ -65,9 +66,72 @@ With `numbered=yes`, a sound block that's a byte-for-byte copy of the one direct
 taken for a retried write. It's dropped and reported as out of sequence, so the exit code is 1, but
 it costs no return, however many copies there are. Any other repeat breaks the open chain.
 
+## Checking returns by their headers
+| Option | Meaning |
+|-|-|
+| `--length-field AT:WIDTH` | Where a return states its whole length in bytes, header included. |
+| `--serial-field AT:WIDTH` | Where it states its serial. This and `--expect` need each other. |
+| `--expect RUNS` | The serials that should arrive, such as `1-5000` or `0004-0007,0009`. Runs rise without overlapping, and each value must fit the field. |
+| `--missing FILE` | Where to save the list of missing serials, or `-` for standard output. It needs `--expect`. |
+
+A field is 1 to 18 ASCII digits, beginning AT bytes into the return, counted from 0. It must lie
+within the header. A return that's broken, empty or held back isn't checked. Any other is rejected,
+even if it arrived intact, for the first of these that applies:
+1. `unreadable`: it's too short for a given field, or that field isn't all digits.
+2. `wrong length`: its size isn't what it states.
+3. `not expected`: its serial isn't in RUNS.
+4. `out of order`: its serial is no higher than that of the last return written.
+
+An expected serial is missing if no return with it was written, for any reason. The report has each
+run of them, and so does FILE, one to a line. A rejected return or a missing serial gives the exit
+code 1.
+
+These returns state their length in two digits, and then their serial in three. Five were sent, but
+the block with the end of 002 and the start of 003 was lost, and so was the block with 005.
+
+    $ printf '0001207001:a1001215002:d30009ties0001510004:rent' > damaged
+    $ form='--from block=24,length=decimal --to block=24,length=decimal --header 6'
+    $ fields='--length-field 0:2 --serial-field 2:3'
+    $ ./reblock $form $fields --expect 1-5 --missing list damaged out
+    reblock: byte 12: rejected "15002:": wrong length: it states 15 bytes, and has 11; dropped it
+    reblock: missing 002-003
+    reblock: missing 005
+    input:   48 bytes in 2 blocks
+    output:  48 bytes in 2 blocks
+    space:   17 data (35.4%), 15 control, 16 filler
+    records: 2 written, 1 split
+    faults:  0 broken chains, 0 damaged blocks, 0 out of sequence, 0 records too long
+    checks:  1 rejected, 3 missing
+    $ cat list
+    002-003
+    005
+
+When those have been sent again, join the list's lines with commas to check them.
+
+    $ printf '0002015002:dividends^^^^0002015003:royalties^^^^0001207005:e^^^^^^^^^^^^' > resent
+    $ ./reblock $form $fields --expect "$(paste -s -d , list)" --missing list2 resent out2
+    input:   72 bytes in 3 blocks
+    output:  72 bytes in 3 blocks
+    space:   37 data (51.4%), 15 control, 20 filler
+    records: 3 written, 0 split
+    faults:  0 broken chains, 0 damaged blocks, 0 out of sequence, 0 records too long
+    checks:  0 rejected, 0 missing
+
+FILE is written even if it's empty, and may not be the same file as INPUT or OUTPUT. It's replaced
+whole or not at all, and only after OUTPUT is complete. So after a kill or the exit code 3, OUTPUT
+may be new while FILE is still the old one. A list of over 128 KiB waits in `$TMPDIR`.
+
+The checks have limits:
+- **A join that happens to have the stated length passes.** If all returns are the same length, that
+  may be usual, and only `numbered=yes` stops it. The serial in its header counts as arrived.
+- **A serial that's too high costs the returns that it jumps over.** If it's in RUNS, that return is
+  written, and those after it are out of order until their serials pass it. They're in the list.
+- RUNS is one argument, which Linux limits to 128 KiB, so a longer list can't be passed back whole.
+
 ## Returns that are left out for safety
 A block that lost bytes takes in the start of the next one, and may still look sound. The damage
-only shows in what follows. So there are two exceptions to the rule that intact returns come out:
+only shows in what follows. So apart from the checks above, there are two exceptions to the rule that
+intact returns come out:
 - **A return that ends its block is held back** if the very next block is malformed, has an
   impossible length, or is cut short with no complete piece to keep. It's reported with its header,
   as a broken chain. A next block that's only out of sequence, or the end of the input, holds
@@ -81,7 +145,8 @@ dropped until they pass the last number used, so that no return comes out twice.
 if two blocks in a row come early, or about 5,000 or more with decimal numbers are lost.
 
 ## Damage that can get through
-There's no checksum, so a block that looks sound is trusted.
+There's no checksum, so a block that looks sound is trusted. `--length-field` stops those of the
+false returns below that have the wrong length, and `--expect` lists the returns that didn't come.
 - **Without `numbered=yes` on the input,** a block that's lost, repeated or moved can go unnoticed,
   and can join pieces of different returns. That's usual if the sender fills its blocks.
 - **Even with numbers,** blocks that are lost from the end of the file go unnoticed, unless that
@@ -113,12 +178,24 @@ There's no checksum, so a block that looks sound is trusted.
 - Only such a record goes to the packer, and never an empty one. If it's empty, or its last piece
   was found to be suspect, it's left out, and counted as one broken chain and not as too long.
   Finding which pieces are suspect is only tested.
+- If the checks reject a record, it's left out, and counted as rejected and not as broken or too
+  long.
 - Any other record goes once, with its true size, unless the receiver can't take it, and then it's
   counted as too long. One that came whole goes with its own bytes.
 - A block that's dropped as damaged or out of sequence is counted as a fault. It breaks the open
   chain, unless it's a sound, numbered copy of the block before, and then it leaves the chain alone.
   With numbered blocks, a chain goes on only into the block with the very next number, and the
   blocks that are used count up, allowing for the numbers to wrap.
+
+**Checking returns** (src/checks.stet, src/serials.stet and src/reblock.stet)
+- A record is rejected just when one of the four reasons applies, and for the first that does.
+- With `--length-field`, a record that goes to the packer is as long as it states, however it was
+  cut into pieces.
+- A serial is ticked off just when a record that states it goes to the packer. Each is expected,
+  and higher than all before it, so none is ticked off twice.
+- The missing runs that are found have just the expected serials that weren't ticked off. They
+  rise, and no two could be joined. Passing them on to the report and FILE is only tested.
+- Saving FILE doesn't begin until saving OUTPUT has succeeded.
 
 **Writing blocks** (src/packer.stet and src/writer.stet), for a run in which no write fails
 - Joining the pieces in the written blocks gives the records that the packer was given, byte for
@@ -137,31 +214,35 @@ They're about those steps, and not about a whole run. These jobs are only tested
   follows damage, and which bytes a copy is compared with. So it's only tested that no return is
   written from just before a damaged block, and that a retried write changes no output.
 - Keeping the bytes of a record that came in pieces, until its last one arrives. Only their number
-  is proved.
+  and the header are proved.
 - Filling each block, so that a record has no more pieces than it needs.
 - Getting the blocks into OUTPUT. The proofs take a block as written once `send` in src/writer.stet
   has passed it on.
+- Reading RUNS and the fields' places, telling whether two names are one file, and getting each
+  missing run into the report, the totals and FILE.
 - The command line, the exit code and the report, including the input's totals, that each fault is
   printed, what it says and how the totals are printed.
 - That the formats are those in the table above. The claims and the code share their definitions of
   a descriptor's bytes, the filler, the prefix's size and where numbers wrap, and also the rounding
   to an alignment, which is assumed not to overflow.
-- That memory doesn't grow.
+- That memory doesn't grow, and that a wide run of serials takes no longer than a narrow one.
 
 It's checked at run time that the packer gets all of one record's bytes before the next begins.
 
 ## How it's tested
 Whole runs are compared with a plain writer and a plain reader, on generated conventions and records.
 One sender fills its blocks, and another splits anywhere, even into empty pieces. Blocks are damaged,
-lost, retried, repeated, moved or cut short, lose bytes, or have any marks and numbers at all. Other
-tests kill the command or fail its disk as it saves, and test/large.py takes a record of 260 MB
-through three conventions.
-test/same_file.py gives one file as both INPUT and OUTPUT, by names, links and redirections.
+lost, retried, repeated, moved or cut short, lose bytes, or have any marks and numbers at all. The
+checks are compared with plain ones, on returns whose lengths and serials slip. Other tests kill the
+command or fail its disk as it saves, and test/large.py takes a record of 260 MB through three
+conventions. test/same_file.py gives one file as two of INPUT, OUTPUT and FILE, by names, links and
+redirections.
 
 test/memory.py fails if the program grows by more than 4 MB on a record or a broken chain of 65 MB,
-a record that's held back, a block that's retried 1,000 times, millions of pieces or half a million
-faults. It needs Linux's /proc, and is skipped without it. By hand, none of those runs used more
-than 2 MB.
+a record that's held back, a block that's retried 1,000 times, millions of pieces, half a million
+faults or a list of half a million runs. It needs Linux's /proc, and is skipped without it. By hand,
+none of those runs used more than 2 MB.
 
 Speed was measured by hand, on files of 1 GB. A run took from 0.3 s with records of about 10 KB to
-1.4 s with records of about 60 bytes, not counting the output's disk.
+1.4 s with records of about 60 bytes, not counting the output's disk. With both fields, the
+short records took about twice as long, and the long ones about the same.

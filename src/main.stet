@@ -31,7 +31,7 @@ data Options {
   length_field: Text?,  // reject a record that isn't as long as these digits of its header state
   serial_field: Text?,  // where its header states its serial
   expected: Text?,  // the serials that should arrive, in order, such as 0004-0007,0009
-  missing: cli.FileOrDash?,  // where to list the serials to ask for again, or - for standard output
+  missing: cli.FileOrDash?,  // where to list the serials to ask for again
   input: cli.FileOrDash,  // a file, or - for standard input
   output: cli.FileOrDash,  // a file, or - for standard output
 }
