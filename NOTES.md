@@ -1,7 +1,11 @@
 # Notes
 
 ## Open questions about the spec
-None.
+- Does any system pad large decimal blocks with the digit 1, 2 or 3? The ticket allows any `fill`,
+  but 2,222 bytes of `2` are also a middle piece, `22222` and its data. Taking them for a piece
+  could add bytes to a return, and taking them for filler could remove some, against rules 1 and 14.
+  So `fill=31`, `32` and `33` are refused just where such a piece fits a block. That goes for `--to`
+  as well, since its blocks would have two readings. README.md has the sizes.
 
 ## Rules that must always hold
 1. Every return that arrives intact comes out once, byte for byte and in order, unless the receiver
@@ -12,7 +16,8 @@ None.
    as the input can show it. README.md has the limits.
 3. A return is split only if the receiver allows it and it doesn't fit the current block.
 4. A return's identifying header is never split.
-5. Every block that's written follows the receiver's block size, alignment and length convention.
+5. Every block that's written follows the receiver's block size, alignment, length convention and
+   filler.
 6. Whatever is left out is reported, and the space that's reported is the space that was used.
 7. Memory doesn't grow with the file, with a return, with the number of faults or with the list of
    missing serials. A wide run of serials takes no longer than a narrow one.
@@ -24,6 +29,10 @@ None.
 11. With `--length-field`, every return that's written is as long as it states, however it was cut
     into pieces.
 12. The list's FILE is replaced whole or not at all, and only after OUTPUT is complete.
+13. Changing the output's `fill` changes only its filler bytes. Every piece stands where it did, and
+    the report is the same.
+14. A return keeps all of its own bytes, even where it ends in the filler byte or has nothing else.
+    Filler is never taken for a piece.
 
 ## Other rules
 - The formats are those in README.md. A return's header is its first N bytes, and N has no default.
@@ -37,6 +46,10 @@ None.
 - With `split=never`, a record that can't fit an empty block is reported and left out.
 - `split` means nothing for the input. A sender may split any record anywhere, even in its header.
 - A block that's malformed anywhere, or has no pieces, is dropped whole, and breaks the open chain.
+- The input's `fill` is its only filler. Any other byte in a gap, even the usual filler, makes the
+  block malformed.
+- Where filler spells an empty record's descriptor, as `fill=30` does with decimal lengths and
+  `counts=data`, it's filler, since no return is empty. A piece after it makes the block malformed.
 - A return that lost a middle block is reported as two broken chains, since nothing ties them.
 - If the input ends inside a block, that's a fault. Its complete pieces are kept, unless it's sized
   or directly follows a damaged block. Then it's dropped whole, as one damaged block. The pieces are
