@@ -107,7 +107,7 @@ pub fn find_pieces(convention: Convention, block: [u8], edit pieces: List<Piece>
 fn check_filler(convention: Convention, bytes: [u8], from: Length) fails Damage {
   require from <= bytes.size <= convention.block_size
 
-  filler = descriptor.filler(convention.format)
+  filler = convention.format.filler
   if bytes[from..].find_where(byte => byte != filler) is some(index) {
     fail Damage { flaw: :stray_bytes, offset: from + index }
   }

@@ -92,7 +92,7 @@ pub fn parse(text: Str) -> Convention fails Invalid {
     fail must_be("block", "more than {overhead}, to have room for data")
   }
 
-  Convention { block_size: size, format: Format { notation, counts }, alignment, split, framing }
+  Convention { block_size: size, format: Format(notation, counts), alignment, split, framing }
 }
 
 fn parse_size(name: Str, value: Str) -> BlockSize fails Invalid {

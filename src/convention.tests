@@ -1,7 +1,7 @@
 test "only the block size has no default" {
   expect parse("block=80") == Convention {
     block_size: 80,
-    format: Format { notation: :be16, counts: :all },
+    format: Format { notation: :be16, counts: :all, filler: 0 },
     alignment: 1,
     split: :any,
     framing: Framing { is_sized: false, is_numbered: false },
@@ -12,7 +12,7 @@ test "settings come in any order" {
   expect parse("split=long,align=6,counts=data,length=decimal,block=9996,sized=yes,numbered=yes")
     == Convention {
       block_size: 9996,
-      format: Format { notation: :decimal, counts: :data },
+      format: Format { notation: :decimal, counts: :data, filler: '^' },
       alignment: 6,
       split: :long,
       framing: Framing { is_sized: true, is_numbered: true },

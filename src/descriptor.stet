@@ -27,18 +27,22 @@ pub table Notation | descriptor_size: DescriptorSize | max_length: Length {
 // What a length counts: the descriptor and the data, or the data alone.
 pub type Counts = all | data
 
-pub data Format { notation: Notation, counts: Counts }
+// `filler` is the byte for a block's unused space.
+pub data Format { notation: Notation, counts: Counts, filler: u8 }
 
 // `size` is that of the piece's data, whatever its written length counts.
 pub data Descriptor { mark: Mark, size: Length }
 
+pub fn Format.new(notation: Notation, counts: Counts, filler: u8? = none) -> Format {
+  Format { notation, counts, filler: filler else usual_filler(notation, counts) }
+}
+
 pub fn Format.descriptor_size(self) -> DescriptorSize { @notation.descriptor_size }
 
-// The byte for a block's unused space. Where a length counts just the data, zeros are damage.
-pub table filler(format: Format) -> u8 {
-  Format { notation: :decimal, .. } => '^'
-  Format { counts: :all, .. }       => 0x00
-  Format { counts: :data, .. }      => 0xff
+table usual_filler(notation: Notation, counts: Counts) -> u8 {
+  :decimal | _     => '^'
+  _        | :all  => 0x00
+  _        | :data => 0xff
 }
 
 // How much more than its data a piece's written length is.
@@ -67,7 +71,7 @@ pub fn Format.read(self, bytes: [u8]) -> Descriptor? {
   claim if result is not none { bytes.size >= @descriptor_size() }
 
   // Unused space is never taken for a piece.
-  claim if bytes.all(byte => byte == filler(self)) { result is none }
+  claim if bytes.all(byte => byte == @filler) { result is none }
 
   // Nor are bytes that were wiped, in any format.
   claim if bytes.first_items(4).all(byte => byte == 0) { result is none }

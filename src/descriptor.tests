@@ -1,6 +1,6 @@
 fn written(notation: Notation, counts: Counts, mark: Mark, size: Length) -> List<u8> {
   var bytes = List.filled(notation.descriptor_size, u8(0xaa))
-  Format { notation, counts }.write(Descriptor { mark, size }, edit bytes)
+  Format(notation, counts).write(Descriptor { mark, size }, edit bytes)
   bytes
 }
 
@@ -17,18 +17,18 @@ test "descriptors, worked by hand" {
 }
 
 test "what isn't a descriptor is refused" {
-  binary = Format { notation: :be16, counts: :all }
+  binary = Format(:be16, :all)
   expect binary.read([0, 4, 0, 0]) == Descriptor { mark: :whole, size: 0 }
   expect binary.read([0, 3, 0, 0]) is none
   expect binary.read([0, 9, 4, 0]) is none
   expect binary.read([0, 9, 0, 1]) is none
   expect binary.read([0, 9, 0]) is none
 
-  data_only = Format { notation: each(Notation.be16, :le16), counts: :data }
+  data_only = Format(each(Notation.be16, :le16), :data)
   expect data_only.read([0, 0, 0, 0]) is none
   expect data_only.read([0, 0, 1, 0]) == Descriptor { mark: :first, size: 0 }
 
-  decimal = Format { notation: :decimal, counts: :all }
+  decimal = Format(:decimal, :all)
   expect decimal.read("20012") == Descriptor { mark: :middle, size: 7 }
   expect decimal.read(each("00004", "40012", "0 012", "0+012", "0001:", "0001", "^^^^^")) is none
 }

@@ -86,6 +86,5 @@ pub spec fn is_described(convention: Convention, block: [u8], piece: Piece) -> B
 }
 
 pub spec fn is_filler(convention: Convention, block: [u8], from: Int, to: Int) -> Bool {
-  0 <= from <= to <= block.size
-    and every at in from..to { block[at] == descriptor.filler(convention.format) }
+  0 <= from <= to <= block.size and every at in from..to { block[at] == convention.format.filler }
 }

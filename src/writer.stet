@@ -182,7 +182,7 @@ inline fn send<E>(
 
 // Most gaps are empty, and testing for that is quicker than the call.
 inline fn pad(format: Format, edit gap: [u8]) {
-  if not gap.is_empty() { gap.fill(descriptor.filler(format)) }
+  if not gap.is_empty() { gap.fill(format.filler) }
 }
 
 fn write_prefix(convention: Convention, ordinal: Size, edit block: [u8]) {
