@@ -36,6 +36,28 @@ test "zeros are never a piece, and are filler only where a length counts its des
   }
 }
 
+test "only the chosen byte is filler, before, between and after the pieces" {
+  settings = "block=32,length=decimal,align=8,numbered=yes,fill=20"
+  var block = copy "0001    00007a  00006           ".bytes
+  expect pieces_of(settings, block).map(piece => (piece.start, piece.end)) == [(13, 15), (21, 22)]
+
+  at = each(4, 7, 15, 22, 24, 31)
+  block[at] = '^'
+  expect pieces_of(settings, block) fails Damage { flaw: :stray_bytes, offset } and offset == at
+}
+
+test "filler that spells a descriptor is still filler" {
+  digit = each("0", "1", "2", "3")
+  settings = "block=18,length=decimal,counts=data,fill=3{digit}"
+  expect pieces_of(settings, "00002" + digit.repeat(each(2..=13)))
+    == [Piece { mark: :whole, offset: 0, start: 5, end: 7 }]
+  expect pieces_of(settings, digit.repeat(18)) fails Damage { flaw: :empty, offset: 0 }
+  expect pieces_of(settings, "00002ab{digit.repeat(5)}00001c") fails Damage {
+    flaw: :stray_bytes,
+    ..,
+  }
+}
+
 test "it finds the pieces that the plain writer wrote" (
   style: model.Style,
   sizes: List<model.RecordSize>,

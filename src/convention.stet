@@ -24,7 +24,10 @@ pub data Convention {
 }
   where block_size <= format.notation.max_length,
     block_size % alignment == 0,
-    block_size > framing.first_offset(alignment) + format.notation.descriptor_size
+    block_size > framing.first_offset(alignment) + format.notation.descriptor_size,
+    format.has_distinct_filler(
+      block_size - framing.first_offset(alignment) - format.notation.descriptor_size
+    )
 
 pub fn Framing.number_offset(self) -> Length {
   if @is_sized { field_size } else { 0 }
@@ -58,7 +61,7 @@ pub type Invalid { pub readonly message: Text }
 // Reads settings such as "block=2048,length=decimal,align=4".
 pub fn parse(text: Str) -> Convention fails Invalid {
   var block_size: BlockSize? = none, alignment: BlockSize = 1
-  var notation = Notation.be16, counts = Counts.all, split = Split.any
+  var notation = Notation.be16, counts = Counts.all, split = Split.any, filler: u8? = none
   var framing = Framing { is_sized: false, is_numbered: false }
   var seen = List<Str>()
   for setting in text.split(',') {
@@ -75,6 +78,7 @@ pub fn parse(text: Str) -> Convention fails Invalid {
       "split" => split = Split.from_name(value) else fail must_be(name, "any, long or never")
       "sized" => framing.is_sized = parse_flag(name, value)
       "numbered" => framing.is_numbered = parse_flag(name, value)
+      "fill" => filler = parse_byte(name, value)
       else => fail Invalid { message: "there's no setting called \"{name}\"" }
     }
   }
@@ -92,12 +96,25 @@ pub fn parse(text: Str) -> Convention fails Invalid {
     fail must_be("block", "more than {overhead}, to have room for data")
   }
 
-  Convention { block_size: size, format: Format(notation, counts), alignment, split, framing }
+  format = Format(notation, counts, filler)
+  if not format.has_distinct_filler(size - overhead) {
+    fail must_be("fill", "another byte, since in blocks this large it could be read as a piece")
+  }
+
+  Convention { block_size: size, format, alignment, split, framing }
 }
 
 fn parse_size(name: Str, value: Str) -> BlockSize fails Invalid {
   if value.parse_digits(10) is some(number) and BlockSize.of(number) is some(size) { return size }
   fail must_be(name, "a number from 1 to 65535")
+}
+
+fn parse_byte(name: Str, value: Str) -> u8 fails Invalid {
+  if value.size == 2 and value.parse_digits(16) is some(number) and u8.of(number) is some(byte) {
+    return byte
+  }
+
+  fail must_be(name, "two hexadecimal digits")
 }
 
 fn parse_flag(name: Str, value: Str) -> Bool fails Invalid {

@@ -50,10 +50,19 @@ fn Format.length_bias(self) -> Length {
   if @counts is :all { @descriptor_size() } else { 0 }
 }
 
+// Whether filler can be told from every piece of a record, if none has more data than this. It
+// can't if it's the digit 2, say, and `22222` with its data would fit. Zeros only spell an empty
+// record, and no other byte spells anything.
+pub fn Format.has_distinct_filler(self, capacity: Length) -> Bool {
+  if @notation is not :decimal or @filler is not '1'..='3' { return true }
+  capacity + @length_bias() < 1111 * (Int(@filler) - '0')
+}
+
 pub fn Format.write(self, descriptor: Descriptor, edit into: [u8]) {
   require into.size == @descriptor_size()
   require descriptor.size + @descriptor_size() <= @notation.max_length
   require descriptor.size > 0 or descriptor.mark != :whole
+  proved require @has_distinct_filler(descriptor.size)
   claim @read(into) == descriptor
 
   length = descriptor.size + @length_bias()
@@ -78,6 +87,7 @@ pub fn Format.read(self, bytes: [u8]) -> Descriptor? {
 
   if bytes.size < @descriptor_size() { return none }
   (mark, length) = if @notation is :decimal {
+    if bytes[..5].all(byte => byte == @filler) { return none }
     (try decimal_mark(bytes[0]), try read_digits(bytes[1..5]))
   } else {
     if bytes[3] != 0 or bytes.load_le32(0) == 0 { return none }

@@ -404,3 +404,82 @@ test "whatever fails, the list is the old file or the whole new one" with scenar
     check_all_or_nothing("{by_serial} 0-4 --missing list in out", ignored_files: ["out"])
   })
 }
+
+// Expects a run to write `output`, to report `remark` and to exit with this code.
+fn expect_run(from: Str, to: Str, input: Str, output: Str, remark: Str, exit_code: u8 = 0) {
+  outcome = run_command("--from {from} --to {to} --header 3 - -", input: input)
+
+  expect outcome.stdout == output
+  expect outcome.exit_code == exit_code and outcome.stderr.contains(remark)
+}
+
+const spaced_24 = "{text_24},fill=20"
+
+test "the output's filler is the byte that's chosen, and counts as filler" with scenarios {
+  with_tool(() => {
+    output = "00013A1:wages10011B2:div30016idends+rent        "
+    expect_run("block=16,length=decimal", spaced_24, sample[..48], output, "15 control, 8 filler")
+    expect_run(
+      text_24,
+      "block=48,align=8,sized=yes,fill=40",
+      "00010A1:xx00014B2:rental",
+      "\0(\0\0@@@@\0\t\0\0A1:xx@@@@@@@\0\r\0\0B2:rental@@@",
+      "12 control, 14 filler",
+    )
+  })
+}
+
+test "a return keeps the filler bytes that it ends in" with scenarios {
+  with_tool(() => {
+    input = "00013A1:pay             10012B2:div             30009 ^^                "
+    output = "00013A1:pay  10011B2:div30010  ^^ ^^^^^^^^^^^^^^"
+    expect_run(spaced_24, text_24, input, output, "2 written, 1 split")
+  })
+}
+
+test "the two sides choose their fillers separately" with scenarios {
+  with_tool(() => {
+    expect_run(
+      "block=16,length=le16,counts=data,align=4,fill=2a",
+      "{text_24},fill=00",
+      "\x03\0\0\0A1:*\x04\0\x01\0B2:r\x03\0\x02\0ent*********",
+      "00008A1:00012B2:rent\0\0\0\0",
+      "10 control, 4 filler",
+    )
+  })
+}
+
+test "where another filler is chosen, the usual one is damage" with scenarios {
+  with_tool(() => {
+    expect_run(
+      spaced_24,
+      "{text_24},fill=2E",
+      "00010A1:xx00010B2:yy    00010C3:zz^^^^^^^^^^^^^^00010D4:ww              ",
+      "00010A1:xx00010D4:ww....",
+      "1 broken chain, 1 damaged block",
+      exit_code: 1,
+    )
+  })
+}
+
+test "a block of nothing but the chosen filler is damaged" with scenarios {
+  with_tool(() => {
+    expect_salvage(
+      "block=16,length=decimal,fill=20",
+      "10016A1:dividend                30008ent00008C3:",
+      "00008C3:^^^^^^^^^^^^^^^^",
+      "2 broken chains, 1 damaged block",
+    )
+  })
+}
+
+test "a wrong fill is refused before anything is read, and the help has the right form"
+    with scenarios {
+  with_tool(() => {
+    expect refusal("--from {text_24} --to {text_24},fill=0x20 --header 3 {each("- -", "x out")}")
+      == "reblock: --to: fill must be two hexadecimal digits (see --help)"
+    expect refusal("--from {text_24},fill=2 --to {text_24} --header 3 x out")
+      == "reblock: --from: fill must be two hexadecimal digits (see --help)"
+    expect run_command("--help").stdout.contains("fill=HH")
+  })
+}
