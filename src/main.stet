@@ -24,8 +24,7 @@ import ./summary { Summary }
 //   split=any|long|never      which records the receiver takes in pieces
 //   sized=no|yes              whether a block begins with its length, and isn't filled up
 //   numbered=no|yes           whether blocks have numbers, which show if one is lost
-//   fill=HH                   the filler byte in hexadecimal, such as 20 for a space. By default
-//                             it's 5e with decimal lengths, or else 00, or ff with counts=data
+//   fill=HH                   another filler byte, in hexadecimal, such as 20 for a space
 data Options {
   from: Text,  // the input's convention
   to: Text,  // the output's convention
