@@ -7,6 +7,9 @@ pub type Mark = whole | first | middle | last
 type Alignment = Int where 1 <= it <= 8
 type Spare = Int where 0 <= it <= 40
 
+// The bytes that descriptors begin with have cases of their own, so that they're often drawn.
+pub type Fill = usual | zero | digit_of(Mark) | byte(u8)
+
 // A convention with small blocks, which still have room for a header of `max_header_size`.
 pub data Style {
   notation: Notation,
@@ -16,6 +19,7 @@ pub data Style {
   split: Split,
   is_sized: Bool,
   is_numbered: Bool,
+  fill: Fill = :usual,
 }
 
 pub const max_header_size = 6
@@ -42,11 +46,21 @@ pub fn Style.block_size(self) -> Int {
   (@first_offset() + @descriptor_size() + max_header_size + @spare).round_up(@alignment)
 }
 
+pub fn Style.filler(self) -> u8 {
+  match @fill {
+    :usual => if @notation is :decimal { '^' } else if @counts_descriptor { 0 } else { 255 }
+    :zero => 0
+    :digit_of(mark) => u8('0' + Int(mark))
+    :byte(byte) => byte
+  }
+}
+
 // The convention as it's written on the command line.
 pub fn Style.settings(self) -> Text {
   counts = if @counts_descriptor { "all" } else { "data" }
   "block={@block_size()},length={@notation.name},counts={counts},align={@alignment}"
     + ",split={@split.name},sized={yes_or_no(@is_sized)},numbered={yes_or_no(@is_numbered)}"
+    + if @fill is :usual { "" } else { ",fill={Int(@filler()).hex(2)}" }
 }
 
 fn yes_or_no(flag: Bool) -> Str {
@@ -154,7 +168,7 @@ pub fn Style.encode(self, blocks: [Block]) -> List<u8> {
 }
 
 pub fn Style.encode_block(self, number: Int, block: [Piece]) -> List<u8> {
-  filler: u8 = if @notation is :decimal { '^' } else if @counts_descriptor { 0 } else { 255 }
+  filler = @filler()
   var bytes = List.filled(@first_offset(), filler)
   for piece in block {
     bytes.append(@descriptor(piece))
@@ -185,7 +199,7 @@ fn Style.block_number(self, number: Int) -> List<u8> {
   }
 }
 
-fn Style.descriptor(self, piece: Piece) -> List<u8> {
+pub fn Style.descriptor(self, piece: Piece) -> List<u8> {
   length = piece.data.size + if @counts_descriptor { @descriptor_size() } else { 0 }
   code: u8 = match piece.mark {
     :whole => 0

@@ -64,6 +64,7 @@ fn usable_items(style: Style, arrivals: [Arrival], size: Int) -> List<Item> {
 
     follows_damage = false
     pieces = complete_pieces(style, block, offset, size)
+      .filter(((_, piece)) => not is_filler(style, piece))
     following: Int? = if size >= end + style.prefix_size() {
       arrivals.get(i + 1)?.number
     } else {
@@ -75,7 +76,9 @@ fn usable_items(style: Style, arrivals: [Arrival], size: Int) -> List<Item> {
     if is_cut and (is_dropped or pieces.is_empty()) { items.push(:doubt) }
     if is_dropped or (style.is_numbered and number > last + damaged + 1) {
       finding = Finding.misplaced(offset, number, last + 1, is_dropped)
-      is_copy = not is_cut and arrivals.get(i - 1) == arrivals[i]
+      is_copy = not is_cut
+        and i > 0
+        and encode(style, arrivals[i - 1..i]) == encode(style, arrivals[i..i + 1])
       items.push(if is_copy { :retry(finding) } else { :fault(finding) })
     }
 
@@ -105,13 +108,25 @@ fn damage_in(
 
   if block.is_empty() { return :damaged(offset, "empty", offset) }
 
-  // These are the pieces whose descriptors are four zeros.
-  if style.notation is :decimal or style.counts_descriptor { return none }
-  for (at, piece) in complete_pieces(style, block, offset, size) {
-    if piece.mark is :whole and piece.data.is_empty() { return :damaged(offset, "stray_bytes", at) }
+  bytes = style.encode_block(1, block)
+  for i, (at, piece) in complete_pieces(style, block, offset, size) {
+    if is_filler(style, piece) {
+      for place in at..min(offset + bytes.size, size) {
+        if bytes[place - offset] != style.filler() { return :damaged(offset, "stray_bytes", place) }
+      }
+
+      return if i == 0 { :damaged(offset, "empty", offset) } else { none }
+    }
+
+    if style.descriptor(piece) == [0, 0, 0, 0] { return :damaged(offset, "stray_bytes", at) }
   }
 
   none
+}
+
+// An empty record's descriptor may be nothing but filler, and then the block's pieces end there.
+fn is_filler(style: Style, piece: Piece) -> Bool {
+  style.descriptor(piece).all(byte => byte == style.filler())
 }
 
 // The block's pieces that are within the input's size, each with its offset.

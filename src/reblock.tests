@@ -83,6 +83,64 @@ test "a sound input gives the plain writer's blocks, and their true totals" (
   }
 }
 
+test "changing the output's fill changes its filler bytes, and nothing else" (
+  from: Style,
+  to: Style,
+  fill: model.Fill,
+  header_size: HeaderSize,
+  sizes: List<RecordSize>,
+  cuts: List<Cut>,
+) {
+  other = Style { ..to, fill }
+  input = from.encode(sent(from, sizes, cuts).1)
+  before = run(from.settings(), to.settings(), header_size, input)
+  after = run(from.settings(), other.settings(), header_size, input)
+  expect after.faults == before.faults and after.summary == before.summary
+  expect after.output.size == before.output.size
+
+  var changed = 0
+  for at, byte in before.output {
+    if after.output[at] == byte { continue }
+    expect byte == to.filler() and after.output[at] == other.filler()
+    changed += 1
+  }
+
+  expect changed
+    == if other.filler() == to.filler() { 0 } else { before.summary.output.filler_bytes }
+}
+
+test "a return keeps its bytes, even if it ends in the filler or has nothing else" (
+  from: Style,
+  to: Style,
+  drafts: List<(HeaderSize, RecordSize)>,
+  cuts: List<Cut>,
+) {
+  filler = each(from, to).filler()
+  records = drafts
+    .map(((others, size)) => concat(["x".repeat(others), List.filled(size, filler)]))
+    .filter(record => from.accepts(record) and to.accepts(record))
+  blocks = if each(true, false) { from.lay_out(0, records) } else { from.scatter(cuts, records) }
+  expect compare(from, to, 4, arrivals_of(blocks, 0, blocks.size)) == records
+}
+
+test "returns of a filler digit come back from large blocks" {
+  digit = each(0..=3)
+  (counts, uncounted) = each(("all", 0), ("data", 5))
+  size = if digit == 0 { 8000 } else { 1111 * digit + uncounted - 1 }
+  padded = "block={size},length=decimal,counts={counts},split=long,fill=3{digit}"
+
+  // The first leaves the longest run of filler, the second fills a block, and the third is split.
+  var input = List<u8>()
+  for length in [1, size - 5, size - 4] {
+    input.extend("0{(length + 5).zero_pad(4)}{"{digit}".repeat(length)}".pad_end(9000, '^'))
+  }
+
+  there = run(text_9000, padded, 2, input)
+  back = run(padded, text_9000, 2, there.output)
+  expect back.output == run(text_9000, text_9000, 2, input).output
+  expect back.summary.output.records == 3 and there.faults == [] and back.faults == []
+}
+
 // The records that have no lost piece, given by its block's index and its own. It goes by which
 // record a piece came from, as the program can't.
 fn survivors(

@@ -50,6 +50,8 @@ conventions = [
     f"block={BLOCK}",
     "block=120,length=decimal,align=6,sized=yes,numbered=yes",
     "block=4096,length=le16,counts=data,align=8,split=long,numbered=yes",
+    "block=2048,length=decimal,split=long,fill=20",
+    f"block={BLOCK},counts=data,align=3,sized=yes,fill=40",
     f"block={BLOCK}",
 ]
 os.mkdir("spool")
@@ -69,7 +71,7 @@ actual = hashlib.sha256()
 while chunk := stages[-1].stdout.read(1 << 20):
     actual.update(chunk)
 reports = [stage.stderr.read().decode() for stage in stages]
-assert [stage.wait() for stage in stages] == [1, 0, 0], reports
+assert [stage.wait() for stage in stages] == [1, 0, 0, 0, 0], reports
 assert actual.digest() == expected.digest()
 assert "dropped 1,000 pieces with 65,531,000 bytes" in reports[0], reports[0]
 assert all("records: 257,001 written" in report for report in reports), reports
