@@ -56,6 +56,17 @@ pub fn Convention.capacity(self) -> BlockSize {
   @block_size - @first_offset() - @format.descriptor_size()
 }
 
+// Choosing a filler makes no new descriptor, and hides none that fits a block but an empty
+// record's.
+pub proof fn filler_hides_no_piece(convention: Convention, bytes: [u8]) {
+  spec format = convention.format
+  spec usual = Format(format.notation, format.counts)
+  claim if format.read(bytes) is some(found) { usual.read(bytes) == found }
+  claim if usual.read(bytes) is some(found) and found.size <= convention.capacity() {
+    format.read(bytes) == found or (found.mark == :whole and found.size == 0)
+  }
+}
+
 pub type Invalid { pub readonly message: Text }
 
 // Reads settings such as "block=2048,length=decimal,align=4".

@@ -54,6 +54,9 @@ fn Format.length_bias(self) -> Length {
 // can't if it's the digit 2, say, and `22222` with its data would fit. Zeros only spell an empty
 // record, and no other byte spells anything.
 pub fn Format.has_distinct_filler(self, capacity: Length) -> Bool {
+  spec spelled = Format(@notation, @counts).read([@filler; 5])
+  claim result == not (spelled is some(found) and 0 < found.size <= capacity)
+
   if @notation is not :decimal or @filler is not '1'..='3' { return true }
   capacity + @length_bias() < 1111 * (Int(@filler) - '0')
 }
