@@ -44,6 +44,7 @@ Join settings with commas. Only `block` is required, and the first choice of eac
 | `split=any`, `long`, `never` | Which records the receiver takes in pieces. A `long` one doesn't fit an empty block. |
 | `sized=no`, `yes` | Whether a block begins with its own length, and is only filled up to `align`. |
 | `numbered=no`, `yes` | Whether blocks have numbers, from 1, which show if one is lost, repeated or moved. |
+| `fill=HH` | The filler byte, as two hexadecimal digits in either case, such as `20` for a space or `40` for an EBCDIC blank. Its default is in the next table. |
 
 A block is its length if it's sized, its number if it's numbered, and then one or more pieces, each
 a descriptor and data. Filler takes up any gaps. `block=32760,sized=yes` is modeled on IBM's VBS,
@@ -55,12 +56,22 @@ and `block=2048,length=decimal` on ANSI's format S.
 | Whole, first, middle, last | 0, 1, 3, 2 | `0`, `1`, `2`, `3` |
 | Block's length, all included | 2 bytes, 2 zeros | 4 digits |
 | Block's number, which wraps to 0 | 4 bytes | 4 digits |
-| Filler | 0x00, or 0xff with `counts=data` | `^` |
+| Filler, without `fill` | 0x00, or 0xff with `counts=data` | `^` |
+
+The two sides choose their fillers separately. An input block is damaged if a gap has any other byte,
+even the usual filler, or if it has nothing but filler. A return keeps all of its own bytes, even if
+it ends in the filler byte. The output's `fill` changes only its filler bytes, and not the report.
+
+With decimal lengths, a run of the digit 1, 2 or 3 also spells a piece, such as `22222` and its data.
+So on either side, those fillers are refused if a block has room for that piece. With no prefix and
+`counts=all`, `fill=31` goes with blocks of up to 1110 bytes, `32` up to 2221 and `33` up to 3332.
+Add the first descriptor's offset to those sizes, and 5 for `counts=data`.
 
 A return is never empty, though some of its pieces may be. A record with no data at all is reported
 and counted as a broken chain. With binary lengths and `counts=data`, four zeros where a descriptor
 should be make the block malformed, so all of it is dropped. Both go for files that earlier versions
-of reblock wrote, too.
+of reblock wrote, too. But with `counts=data` and a filler of zeros (`fill=00`, or `30` with decimal
+lengths), an empty whole record is just filler, and its block is malformed if a piece follows it.
 
 With `numbered=yes`, a sound block that's a byte-for-byte copy of the one directly before it is
 taken for a retried write. It's dropped and reported as out of sequence, so the exit code is 1, but
@@ -159,7 +170,8 @@ false returns below that have the wrong length, and `--expect` lists the returns
   - if the loss is in the file's last block, where a return can take in the filler or the piece after
     it. That block is reported as cut short, but its complete pieces are kept.
   - if a later block, which is shifted too, happens to look sound.
-- **Bytes that were wiped to zeros** can pass for filler with binary lengths and `counts=all`. The
+- **Bytes that were wiped to zeros** can pass for filler if that's 0x00, as it is by default with
+  binary lengths and `counts=all`. So can bytes that were overwritten with any other filler. The
   returns that were there are then lost with no report. Inside a piece, they pass for data.
 - **Decimal numbers** wrap at 10,000. So a loss or a repeat of exactly that many blocks, or a
   multiple, goes unnoticed. A repeat of over 5,000 is reported as a gap, and is written again.
@@ -171,6 +183,8 @@ false returns below that have the wrong length, and `--expect` lists the returns
   else, and no bytes can make it panic.
 - A descriptor, a block's length and a block's number read back as they were written. Neither
   filler nor four zeros ever read as a descriptor.
+- That holds for any `fill` that's accepted, and none changes how a descriptor reads if its piece
+  fits a block, unless it's an empty whole record's.
 
 **Choosing the records** (src/chain.stet, src/sequence.stet and src/reblock.stet)
 - Pieces count as a record exactly when their marks are whole, or else first, any middles and last
@@ -215,6 +229,7 @@ They're about those steps, and not about a whole run. These jobs are only tested
   written from just before a damaged block, and that a retried write changes no output.
 - Keeping the bytes of a record that came in pieces, until its last one arrives. Only their number
   and the header are proved.
+- Reading `fill`, and that changing the output's moves no piece and changes no report.
 - Filling each block, so that a record has no more pieces than it needs.
 - Getting the blocks into OUTPUT. The proofs take a block as written once `send` in src/writer.stet
   has passed it on.
@@ -223,8 +238,8 @@ They're about those steps, and not about a whole run. These jobs are only tested
 - The command line, the exit code and the report, including the input's totals, that each fault is
   printed, what it says and how the totals are printed.
 - That the formats are those in the table above. The claims and the code share their definitions of
-  a descriptor's bytes, the filler, the prefix's size and where numbers wrap, and also the rounding
-  to an alignment, which is assumed not to overflow.
+  a descriptor's bytes, the usual filler, the prefix's size and where numbers wrap, and also the
+  rounding to an alignment, which is assumed not to overflow.
 - That memory doesn't grow, and that a wide run of serials takes no longer than a narrow one.
 
 It's checked at run time that the packer gets all of one record's bytes before the next begins.
@@ -234,7 +249,7 @@ Whole runs are compared with a plain writer and a plain reader, on generated con
 One sender fills its blocks, and another splits anywhere, even into empty pieces. Blocks are damaged,
 lost, retried, repeated, moved or cut short, lose bytes, or have any marks and numbers at all. The
 checks are compared with plain ones, on returns whose lengths and serials slip. Other tests kill the
-command or fail its disk as it saves, and test/large.py takes a record of 260 MB through three
+command or fail its disk as it saves, and test/large.py takes a record of 260 MB through five
 conventions. test/same_file.py gives one file as two of INPUT, OUTPUT and FILE, by names, links and
 redirections.
 
