@@ -177,72 +177,66 @@ false returns below that have the wrong length, and `--expect` lists the returns
   multiple, goes unnoticed. A repeat of over 5,000 is reported as a gap, and is written again.
 
 ## What's proved
-**Reading a block** (src/block.stet, in the terms of src/layout.stet)
-- The search for a block's pieces accepts every sound block, and finds just the pieces that were
-  sent. In an unsized block that's cut short, it finds those that are complete. It accepts nothing
-  else, and no bytes can make it panic.
-- A descriptor, a block's length and a block's number read back as they were written. Neither
-  filler nor four zeros ever read as a descriptor.
-- That holds for any `fill` that's accepted, and none changes how a descriptor reads if its piece
-  fits a block, unless it's an empty whole record's.
+The proofs cover four steps, each by itself, and not a whole run. The next section has the gaps.
 
-**Choosing the records** (src/chain.stet, src/sequence.stet and src/reblock.stet)
-- Pieces count as a record exactly when their marks are whole, or else first, any middles and last
-  with no interruption. A chain that a piece or a dropped block shows to be broken is counted once.
-- Only such a record goes to the packer, and never an empty one. If it's empty, or its last piece
-  was found to be suspect, it's left out, and counted as one broken chain and not as too long.
-  Finding which pieces are suspect is only tested.
-- If the checks reject a record, it's left out, and counted as rejected and not as broken or too
-  long.
-- Any other record goes once, with its true size, unless the receiver can't take it, and then it's
-  counted as too long. One that came whole goes with its own bytes.
-- A block that's dropped as damaged or out of sequence is counted as a fault. It breaks the open
-  chain, unless it's a sound, numbered copy of the block before, and then it leaves the chain alone.
-  With numbered blocks, a chain goes on only into the block with the very next number, and the
-  blocks that are used count up, allowing for the numbers to wrap.
+**Reading a block** (src/block.stet and src/descriptor.stet)
+- Every well-formed block is accepted, with just the pieces that were sent. If an unsized one is cut
+  short, its complete pieces are found. Nothing else is accepted, and no bytes can crash this step.
+- A descriptor, a block's length and a block's number read back as they were written.
+- Whatever `fill` is accepted, filler is never taken for a piece, nor a piece of a return for filler.
+  Four zero bytes are never taken for a descriptor.
+
+**Choosing the returns** (src/chain.stet, src/sequence.stet and src/reblock.stet)
+- A return is one whole piece, or else a first, any middles and a last with nothing between them.
+  Nothing else is passed on to be written.
+- A return that's empty or held back is left out, and counted only as a broken chain. One that the
+  checks reject is counted only as rejected, and one that the receiver can't take as too long.
+- Any other return is passed on once, at its true size. If it came in one piece, it keeps its bytes.
+- A block that's dropped is counted as a fault, and no chain goes on across it, unless it's a retried
+  write. Each chain that a piece or a dropped block shows to be broken is counted once.
+- With `numbered=yes`, a chain goes on only into the block with the very next number.
 
 **Checking returns** (src/checks.stet, src/serials.stet and src/reblock.stet)
-- A record is rejected just when one of the four reasons applies, and for the first that does.
-- With `--length-field`, a record that goes to the packer is as long as it states, however it was
-  cut into pieces.
-- A serial is ticked off just when a record that states it goes to the packer. Each is expected,
-  and higher than all before it, so none is ticked off twice.
-- The missing runs that are found have just the expected serials that weren't ticked off. They
-  rise, and no two could be joined. Passing them on to the report and FILE is only tested.
+- A return is rejected just when one of the four reasons applies, and for the first that does. The
+  checks see its own header, however it was cut into pieces.
+- With `--length-field`, every return that's passed on is as long as it states.
+- With `--expect`, the returns that are passed on have expected serials, in rising order, so none
+  comes twice.
+- The missing runs that are found have just the other expected serials. They rise, and no two could
+  be joined.
 - Saving FILE doesn't begin until saving OUTPUT has succeeded.
 
-**Writing blocks** (src/packer.stet and src/writer.stet), for a run in which no write fails
-- Joining the pieces in the written blocks gives the records that the packer was given, byte for
-  byte and in order. Each is marked whole, or else first, any middles and last.
-- A record is split only if the receiver allows it and it would run over the end of the block that
+**Writing blocks** (src/packer.stet and src/writer.stet), if no write fails
+- Joining the written pieces gives the returns that were passed on, byte for byte and in order. Each
+  is marked whole, or else first, any middles and last.
+- A return is split only if the receiver allows it and it would run over the end of the block that
   it begins in. Its first piece then has the whole header.
-- Every block has the receiver's size, alignment, lengths, filler and number, and is sound.
+- Every block is well formed, and has the receiver's size, alignment, lengths, filler and number.
 - The totals of blocks, records, splits, data, control and filler are those of the written blocks.
 
 ## Where the proofs stop
-They're about those steps, and not about a whole run. These jobs are only tested:
-- Cutting the input into blocks, and handing on each piece of each sound block. That includes
-  breaking and counting the chain at an impossible length, a block that's cut short or the end of
-  the input, and keeping a block whose number is ahead but in order.
-- Relating a block to the one before it: whether it makes that one's last piece suspect, whether it
-  follows damage, and which bytes a copy is compared with. So it's only tested that no return is
-  written from just before a damaged block, and that a retried write changes no output.
-- Keeping the bytes of a record that came in pieces, until its last one arrives. Only their number
-  and the header are proved.
-- Reading `fill`, and that changing the output's moves no piece and changes no report.
-- Filling each block, so that a record has no more pieces than it needs.
-- Getting the blocks into OUTPUT. The proofs take a block as written once `send` in src/writer.stet
-  has passed it on.
-- Reading RUNS and the fields' places, telling whether two names are one file, and getting each
-  missing run into the report, the totals and FILE.
-- The command line, the exit code and the report, including the input's totals, that each fault is
-  printed, what it says and how the totals are printed.
-- That the formats are those in the table above. The claims and the code share their definitions of
-  a descriptor's bytes, the usual filler, the prefix's size and where numbers wrap, and also the
+These jobs are only tested:
+- **Choosing the blocks to use:** that each block that's well formed and in sequence is used, and
+  that one whose number repeats or goes back is dropped. So without `--expect`, it's only tested that
+  a repeated block doesn't give its returns twice.
+- **Keeping the bytes of a return that came in pieces,** including its header's, until they're
+  written. It's checked at run time that the right number of them are passed on.
+- Cutting the input into blocks, and handing on each of their pieces. That includes breaking and
+  counting the chain at an impossible length, a block that's cut short or the end of the input.
+- Telling which returns to hold back, whether a block follows damage, and whether it's a retried
+  write. So it's only tested that no return is written from the end of the block before a damaged
+  one, and that a retried write changes no output.
+- Filling each block, so that a return has no more pieces than it needs.
+- Getting the blocks into OUTPUT, including the last one, and the missing runs into the report, the
+  totals and FILE.
+- Reading the command line, including the settings, RUNS and the fields' places, and telling whether
+  two names are one file.
+- The exit code, the input's totals, and all that the report prints.
+- That changing the output's `fill` moves no piece and changes no report.
+- That the formats are those in the tables above. The proofs use the code's own definitions of a
+  descriptor's bytes, the usual filler, where a block's pieces begin, where numbers wrap, and
   rounding to an alignment, which is assumed not to overflow.
 - That memory doesn't grow, and that a wide run of serials takes no longer than a narrow one.
-
-It's checked at run time that the packer gets all of one record's bytes before the next begins.
 
 ## How it's tested
 Whole runs are compared with a plain writer and a plain reader, on generated conventions and records.
