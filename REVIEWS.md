@@ -54,3 +54,51 @@ Command lines that might better be refused:
   argument may well try two.
 - With `--missing log … 2>> log`, or with `2> OUTPUT`, saving that file throws the report away, and
   the exit code is 1 and not 3.
+
+## 2027-01-09, a second review of the same code
+**Tried** what the first didn't:
+- 59,000 files that each had one bit changed in a descriptor, a block's prefix or its filler.
+- A return of 4.6 GB with both checks, through decimal blocks and back. It came out byte for byte.
+- The time taken by millions of tiny blocks or faults, and by short chains after a very long one.
+- Odd file names, links, permissions, orders of options and values of `$TMPDIR`, both inside /tmp
+  and outside it, where package.stet allows less.
+- Streams that are non-blocking, reset, hung up or partly read, three named pipes at once, and
+  OUTPUT's folder or hidden file being moved or removed during a run.
+- The limits that README.md gives for block numbers.
+
+**No new bug was found.** The one above is still there.
+
+### For the owner to decide
+Each of these was seen, and none is in the list above.
+
+**One changed byte in a length, a mark or the filler can file a false return, even with numbers.**
+README.md says that a block that looks sound is trusted, but its list of damage that can get through
+has none of these. In those of the 59,000 runs that had both checks on, no false return got
+through, and the report named just the serials that weren't written.
+- A piece's length can take in the next return. In a numbered decimal block of 27,
+  `000100013A1:wages00010B2:cc` with `13` changed to `23` gives the one return `A1:wages00010B2:cc`.
+  It can take in filler too: `00013A1:wages^^^^^^^` with `17` gives `A1:wages^^^^`. Both have no
+  report, and the exit code 0.
+- A first piece that's marked whole is written as a return. In numbered decimal blocks of 20,
+  `000100016B2:dividend000230011s+rent^^^^^` gives `B2:dividend`. The exit code is 1, but the report
+  only has "no first piece" for the rest. It doesn't name B2, which isn't held back.
+- With the default binary convention, `00 08 00 00` where the filler begins is a return of four
+  zeros. There's no report, and the exit code is 0.
+- A sized binary block whose length takes in the next block gives that block as one return,
+  descriptors and all. Without numbers, the exit code can be 0.
+
+Limits that README.md or NOTES.md names:
+- Losing exactly a block's worth of bytes joins two returns, even with numbers. `A1:aaaa` and
+  `B2:bbbb` gave `A1:aabb`, and the report only has a block out of sequence.
+- With decimal numbers, losing 10,000 blocks gives no report, and sending a file of 6,000 blocks
+  twice writes all its returns twice, with one line in the report.
+- After 5,000 damaged blocks with decimal numbers, the next 5,000 are dropped too, though they're
+  sound and in their right places. So are the first 5,000 of a second volume that begins at 5001.
+
+Slips by the operator:
+- If `sized=yes` is left out of `--from` for a binary file, each full block is written as one
+  return, descriptors and all. If all the blocks are full, the exit code is 0.
+- As with `--expect`, a second `--to` or `--missing` replaces the first with no warning. So
+  `--to block=24,length=decimal --to block=32` writes binary lengths.
+- If the hidden file that a killed run left is given as INPUT, with the same OUTPUT, the run deletes
+  it, with whatever was dropped from it.
