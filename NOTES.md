@@ -1,11 +1,7 @@
 # Notes
 
 ## Open questions about the spec
-- Does any system pad large decimal blocks with the digit 1, 2 or 3? The ticket allows any `fill`,
-  but 2,222 bytes of `2` are also a middle piece, `22222` and its data. Taking them for a piece
-  could add bytes to a return, and taking them for filler could remove some, against rules 1 and 14.
-  So `fill=31`, `32` and `33` are refused just where such a piece fits a block. That goes for `--to`
-  as well, since its blocks would have two readings. README.md has the sizes.
+None.
 
 ## Rules that must always hold
 1. Every return that arrives intact comes out once, byte for byte and in order, unless the receiver
@@ -48,6 +44,8 @@
 - A block that's malformed anywhere, or has no pieces, is dropped whole, and breaks the open chain.
 - The input's `fill` is its only filler. Any other byte in a gap, even the usual filler, makes the
   block malformed.
+- `fill=31`, `32` and `33` are refused on both sides wherever they spell a piece that fits a decimal
+  block, as the owner decided. README.md has the sizes.
 - Where filler spells an empty record's descriptor, as `fill=30` does with decimal lengths and
   `counts=data`, it's filler, since no return is empty. A piece after it makes the block malformed.
 - A return that lost a middle block is reported as two broken chains, since nothing ties them.
