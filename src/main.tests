@@ -1,4 +1,5 @@
 // These tests run the real main on a simulated machine.
+import sim
 import unix { Stderr }
 import server/scenarios { CommandResult, check_all_or_nothing, run_command }
 
@@ -402,6 +403,60 @@ test "whatever fails, the list is the old file or the whole new one" with scenar
   with_tool(() => {
     scenarios.write_file("list", "old")
     check_all_or_nothing("{by_serial} 0-4 --missing list in out", ignored_files: ["out"])
+  })
+}
+
+const text_16 = "block=16,length=decimal"
+const changed = "reblock: INPUT changed while it was being read\n"
+
+// Returns of 11 bytes, which each fill a block of 16.
+fn blocks_of(letter: Str, count: Int) -> Text { "00016{letter.repeat(11)}".repeat(count) }
+
+test "whenever the input changes, the run gives all of one version or replaces nothing"
+    with scenarios {
+  with_tool(() => {
+    // The first takes several reads.
+    (before, after) = (blocks_of("a", 1000), blocks_of("b", each(0, 500, 1000, 2000)))
+    scenarios.write_file("in", before)
+    operation = each(1..=60)
+    (outcome, change) = sim.pause_at_file_operation(
+      operation,
+      1m,
+      () => run_command("--from {text_16} --to {text_16} --header 3 in out"),
+      _ => scenarios.write_file("in", after),
+    )
+
+    if operation == 60 { expect change is none }  // So no operation was left out.
+    output = scenarios.read_file("out")
+    if outcome.exit_code == 0 {
+      expect output == before or output == after
+    } else {
+      expect outcome.exit_code == 3 and outcome.stderr.ends_with(changed) and output == "old"
+    }
+  })
+}
+
+test "a run that finds its input changed saves no list" with scenarios {
+  with_tool(() => {
+    list = each("list", "-")
+    var failures = 0
+    for operation in 1..=70 {
+      for name in ["out", "list"] { scenarios.write_file(name, "old") }
+      scenarios.write_file("in", sample)
+      (outcome, _) = sim.pause_at_file_operation(
+        operation,
+        1m,
+        () => run_command("{by_serial} 1-5 --missing {list} in out"),
+        _ => scenarios.write_file("in", sample + "00008D4:^^^^^^^^"),
+      )
+
+      if outcome.exit_code == 1 { continue }
+      failures += 1
+      expect outcome.exit_code == 3 and outcome.stderr.ends_with(changed) and outcome.stdout == ""
+      expect scenarios.read_file("out") == "old" and scenarios.read_file("list") == "old"
+    }
+
+    expect failures > 0
   })
 }
 

@@ -32,11 +32,43 @@ def shrink():
     os.truncate(INPUT, len(OLD) // 2)
 
 
-def run_during(change):
+def touch():
+    os.utime(INPUT, ns=(0, 1_000_000_000))
+
+
+def append_keeping_time():
+    append()
+    os.utime(INPUT, (0, 0))
+
+
+def copy_over_and_remove():
+    copy_over()
+    INPUT.unlink()
+
+
+def rename_over():
+    pathlib.Path("new").write_bytes(NEW + NEW)
+    os.rename("new", INPUT)
+
+
+def move_away():
+    os.rename(INPUT, "moved")
+
+
+def remove():
+    INPUT.unlink()
+
+
+def protect():
+    INPUT.chmod(0o400)
+
+
+def run_during(change, source):
     """Makes the change while the run waits for room in the pipe of its output."""
+    INPUT.unlink(missing_ok=True)
     INPUT.write_bytes(OLD)
     os.utime(INPUT, (0, 0))  # So a write changes the time, however coarse the disk's clock is.
-    line = f"{COMMAND} --header 3 in -"
+    line = source.format(f"{COMMAND} --header 3")
     pipes = {"stdout": subprocess.PIPE, "stderr": subprocess.PIPE}
     with subprocess.Popen(line, shell=True, bufsize=0, **pipes) as program:
         first = program.stdout.read(1)
@@ -45,9 +77,37 @@ def run_during(change):
     return program.returncode, first + rest, report
 
 
+# Each way to give the file, and how many returns are left to read.
+os.symlink("in", "link")
+SOURCES = [
+    ("{} in -", 10000),
+    ("{} link -", 10000),
+    ("{} - - < in", 10000),
+    ("{} - - <> in", 10000),
+    ("{} /dev/stdin - < in", 10000),
+    ("{} /dev/fd/3 - 3< in", 10000),
+    ("(dd bs=96 count=1 > /dev/null 2>&1; {} - -) < in", 9999),
+]
+
 wrong = []
-for change in [copy_over, append, shrink]:
-    code, _, report = run_during(change)
-    if code != 3 or CHANGED not in report:
-        wrong.append((change.__name__, code))
+for source, count in SOURCES:
+    for change in [copy_over, append, shrink, touch, append_keeping_time, copy_over_and_remove]:
+        code, _, report = run_during(change, source)
+        if code != 3 or CHANGED not in report:
+            wrong.append((source, change.__name__, code))
+
+    # These leave the bytes of the open file alone. Beginning at block 5 is a fault of its own.
+    for change in [rename_over, move_away, remove, protect]:
+        code, output, _ = run_during(change, source)
+        if code != int(count < 10000) or output != (b"00065" + b"A" * 60) * count:
+            wrong.append((source, change.__name__, code))
 assert not wrong, f"{len(wrong)} runs went wrong: {wrong}"
+
+# A named pipe's time changes with each write, and that's no fault.
+os.mkfifo("pipe")
+for source in ["pipe out", "- out < pipe"]:
+    with subprocess.Popen(f"{COMMAND} --header 3 {source} 2> /dev/null", shell=True) as program:
+        with open("pipe", "wb") as pipe:
+            pipe.write(OLD)
+            os.utime("pipe", (0, 0))
+        assert program.wait(timeout=60) == 0 and os.path.getsize("out") == 650000, source
