@@ -29,6 +29,7 @@ None.
     the report is the same.
 14. A return keeps all of its own bytes, even where it ends in the filler byte or has nothing else.
     Filler is never taken for a piece.
+15. If INPUT's size or time changed while it was being read, the run fails and replaces no file.
 
 ## Other rules
 - The formats are those in README.md. A return's header is its first N bytes, and N has no default.
@@ -66,7 +67,8 @@ None.
 - OUTPUT is replaced even if there were faults, and so it may not be the same file as INPUT, even
   by way of `-` and a redirection. The program can't see this in `cat FILE | reblock … - FILE`.
 - If part of the report can't be written, the run goes on and writes OUTPUT, but exits with 3.
-- If INPUT grows during a run, it's read only as far as the size that it had at the start.
+- A run that finds INPUT changed prints no totals. The faults that it has reported by then may be
+  false.
 - A run that's killed may leave part of its output in a hidden file beside OUTPUT, until the next.
 - A return that's broken, empty or held back isn't checked. Any other is rejected for the first of
   these that applies: unreadable, wrong length, not expected, out of order. It then counts as

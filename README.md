@@ -32,6 +32,15 @@ and the other records were written, 2 for a wrong command line, and 3 if a read 
 An output file is replaced whole or not at all. A record of over 128 KiB waits in an unnamed file in
 `$TMPDIR` until its last piece has arrived.
 
+## Files and options
+If INPUT is an ordinary file, named or redirected, and its size or modification time changes while
+it's being read, the run says so and exits with 3. OUTPUT and FILE stay as they were, and no list is
+saved. Renaming another file over INPUT, or removing it, still gives the old file's returns. There
+are two limits:
+- **A change that keeps both the size and the time passes,** and can give a false return.
+- **Blocks that were already sent to a stream can't be called back.** With OUTPUT `-`, a pipe or a
+  device, they may hold a false return, so discard them if the exit code is 3.
+
 ## Conventions
 Join settings with commas. Only `block` is required, and the first choice of each is its default.
 
@@ -231,6 +240,7 @@ These jobs are only tested:
   totals and FILE.
 - Reading the command line, including the settings, RUNS and the fields' places, and telling whether
   two names are one file.
+- Noticing that INPUT changed during the run.
 - The exit code, the input's totals, and all that the report prints.
 - That changing the output's `fill` moves no piece and changes no report.
 - That the formats are those in the tables above. The proofs use the code's own definitions of a
@@ -245,7 +255,8 @@ lost, retried, repeated, moved or cut short, lose bytes, or have any marks and n
 checks are compared with plain ones, on returns whose lengths and serials slip. Other tests kill the
 command or fail its disk as it saves, and test/large.py takes a record of 260 MB through five
 conventions. test/same_file.py gives one file as two of INPUT, OUTPUT and FILE, by names, links and
-redirections.
+redirections. Simulated runs have INPUT changed before each file operation in turn, and
+test/changing_input.py changes it under the built program.
 
 test/memory.py fails if the program grows by more than 4 MB on a record or a broken chain of 65 MB,
 a record that's held back, a block that's retried 1,000 times, millions of pieces, half a million

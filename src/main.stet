@@ -9,6 +9,7 @@ import ./checks { Checks, Field, Serials }
 import ./convention { Convention }
 import ./descriptor { Length }
 import ./fault { Fault }
+import ./input { Changed, Input }
 import ./reblock
 import ./receiver { Receiver }
 import ./serials
@@ -66,6 +67,7 @@ fn main() -> u8 {
     return match failure {
       cli.Error(e) => cli.report(e)
       io.Error(e) => io.report(3, "reblock: {e}")
+      Changed(_) => io.report(3, "reblock: INPUT changed while it was being read")
     }
   }
 
@@ -86,13 +88,15 @@ fn run(options: Options, edit report: Report) -> Summary {
   if are_one_file(input, output) { fail invalid("OUTPUT is the same file as INPUT") }
   if options.missing is some(file) { check_list_path(file.path(), input, output) }
 
-  var reader = io.reader_or_stdin(input), totals = Summary {}, list_error: io.Error? = none
+  var source = Input.open(input), totals = Summary {}, list_error: io.Error? = none
   folder = io.temp_folder()
   file_changes.spool_with(folder, list_memory, (edit list) => {
     io.save_or_print(output, emit => {
-      totals = reblock.reblock(edit reader, sender, receiver, checks, folder, emit, fault => {
-        report.print("reblock: {fault.message()}")
-        if options.missing is not none { add_to_list(fault, edit list, edit list_error) }
+      totals = source.read_with((edit reader) => {
+        reblock.reblock(edit reader, sender, receiver, checks, folder, emit, fault => {
+          report.print("reblock: {fault.message()}")
+          if options.missing is not none { add_to_list(fault, edit list, edit list_error) }
+        })
       })
     })
 
