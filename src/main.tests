@@ -538,3 +538,28 @@ test "a wrong fill is refused before anything is read, and the help has the righ
     expect run_command("--help").stdout.contains("fill=HH")
   })
 }
+
+test "a second --expect, --to, --header or --missing is refused" with scenarios {
+  with_tool(() => {
+    (options, name) = each(
+      ("{text_to_text} --serial-field 2:3 --expect 1-4 --expect 1-2 --missing - - out", "--expect"),
+      ("--from {text_24} --to {text_24} --to block=32 --header 6 - -", "--to"),
+      ("--header=6 {text_to_text} - -", "--header"),
+      (
+        "{text_to_text} --serial-field 2:3 --expect 1-4 --missing list --missing - - out",
+        "--missing",
+      ),
+    )
+
+    expect run_command(options, input: "0001207001:a0001207002:b")
+      == CommandResult { exit_code: 2, stderr: "reblock: {name} was given twice (see --help)\n" }
+    expect scenarios.read_file("out") == "old" and scenarios.read_file("list") is none
+  })
+}
+
+test "several runs go in one --expect" with scenarios {
+  with_tool(() => {
+    options = "{text_to_text} --serial-field 2:3 --expect 1-2,3-4"
+    expect_list(options, "0001207001:a0001207002:b", "003-004\n", "0 rejected, 2")
+  })
+}
