@@ -30,6 +30,7 @@ None.
 14. A return keeps all of its own bytes, even where it ends in the filler byte or has nothing else.
     Filler is never taken for a piece.
 15. If INPUT's size or time changed while it was being read, the run fails and replaces no file.
+16. No option that's given is silently replaced by another.
 
 ## Other rules
 - The formats are those in README.md. A return's header is its first N bytes, and N has no default.

@@ -33,6 +33,8 @@ An output file is replaced whole or not at all. A record of over 128 KiB waits i
 `$TMPDIR` until its last piece has arrived.
 
 ## Files and options
+An option that takes a value may be given only once. A repeat is refused, even with the same value.
+
 If INPUT is an ordinary file, named or redirected, and its size or modification time changes while
 it's being read, the run says so and exits with 3. OUTPUT and FILE stay as they were, and no list is
 saved. Renaming another file over INPUT, or removing it, still gives the old file's returns. There

@@ -61,7 +61,7 @@ fn Report.print(edit self, text: Str) {
 const list_memory = 128 * 1024
 
 fn main() -> u8 {
-  options = cli.read<Options>("reblock") catch e { return cli.report(e) }
+  options = cli.read<Options>("reblock", reject_repeats: true) catch e { return cli.report(e) }
   var report = Report {}
   totals = run(options, edit report) catch failure {
     return match failure {

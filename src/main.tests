@@ -557,6 +557,16 @@ test "a second --expect, --to, --header or --missing is refused" with scenarios 
   })
 }
 
+test "no option may be repeated, even with the same value" with scenarios {
+  with_tool(() => {
+    options = "{text_to_text} {by_both} --expect 1-4 --missing list"
+    words = options.words().list()
+    at = 2 * each(0..words.size / 2)
+    expect refusal("{options} x out {words[at]}{each(" ", "=")}{words[at + 1]}")
+      == "reblock: {words[at]} was given twice (see --help)"
+  })
+}
+
 test "several runs go in one --expect" with scenarios {
   with_tool(() => {
     options = "{text_to_text} --serial-field 2:3 --expect 1-2,3-4"
