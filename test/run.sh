@@ -35,3 +35,11 @@ expect_exit 3 reblock in - > /dev/full
 
 # The report is the only list of the returns that were dropped.
 expect_exit 3 eval 'reblock broken out 2> /dev/full'
+
+# So it's neither replaced by the output or the list, nor written among the blocks.
+echo earlier > log
+expect_exit 2 eval 'reblock --serial-field 1:1 --expect 1-4 --missing log in out 2>> log'
+grep -q earlier log
+expect_exit 2 eval 'reblock in out 2> out'
+expect_exit 2 eval 'reblock in - > out 2>&1'
+grep -q 'same file as standard error' out
