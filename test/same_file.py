@@ -140,3 +140,51 @@ assert program.returncode == 2 and pathlib.Path("out").read_bytes() == REPACKED
 reader, writer = os.pipe()
 os.close(reader)
 assert run(f"{LIST} - in out", stdout=writer).returncode == 3
+
+# The report's file keeps what it had. It then gets a refusal, or the whole report and any list.
+EARLIER = b"earlier\n"
+REPORT = run(f"{LIST} list in out").stderr
+STREAMS = [
+    ("-", ">> {}"),
+    ("-", "1<> {}"),  # This has an offset of its own, at the start of the file.
+    ("/dev/stdout", "1<> {}.hard"),
+    ("/dev/stderr", ""),
+    ("errors", ""),
+    ("/dev/fd/4", "4>> {}"),
+]
+os.symlink("/dev/stderr", "errors")
+
+
+def is_refused(outcome, log):
+    message = log.removeprefix(EARLIER)
+    has_words = b"same file" in message and b"standard error" in message
+    return outcome.returncode == 2 and message != log and has_words and message.count(b"\n") == 1
+
+
+for way, log, role in itertools.product(
+    NAMES + STREAMS, ["log", "log.soft", "log.hard"], ["in {}", LIST + " {} in out"]
+):
+    make("log", EARLIER)
+    make("out", b"old")
+    operand, redirection = named(way, "log")
+    arguments = f"{role.format(operand)} {redirection} 2>> {log}"
+    outcome = run(arguments)
+    after, linked = contents("log")
+    if role.startswith(LIST) and way in STREAMS:
+        is_right = outcome.returncode == 1 and after == EARLIER + REPORT + b"2\n"
+    else:
+        is_right = is_refused(outcome, after) and contents("out") == [b"old", b"old"]
+    if not is_right or after != linked:
+        wrong.append(arguments)
+assert not wrong, f"{len(wrong)} ways went wrong: {wrong}"
+
+for target, redirections in itertools.product(["-", "/dev/stdout"], ["2>&1", "2> log"]):
+    assert run(f"{LIST} {target} in out > log {redirections}").returncode == 1
+    assert pathlib.Path("log").read_bytes() == REPORT + b"2\n", (target, redirections)
+
+# A file of the report's own is fine, and so is sharing anything that isn't an ordinary file.
+assert run(f"{LIST} list in - > out 2> log").returncode == 1
+assert pathlib.Path("log").read_bytes() == REPORT
+for stream in [subprocess.PIPE, subprocess.DEVNULL, theirs, terminal]:
+    for arguments in ["in -", "in /dev/stdout", f"{LIST} - in out"]:
+        assert run(f"{arguments} 2>&1", stdout=stream).returncode == 1, (stream, arguments)
