@@ -31,6 +31,7 @@ None.
     Filler is never taken for a piece.
 15. If INPUT's size or time changed while it was being read, the run fails and replaces no file.
 16. No option that's given is silently replaced by another.
+17. A run never throws away its own report.
 
 ## Other rules
 - The formats are those in README.md. A return's header is its first N bytes, and N has no default.
@@ -83,6 +84,9 @@ None.
   so its line stands among those of the other faults.
 - FILE may not be OUTPUT even if that's a pipe, a terminal or `-`, nor INPUT, on OUTPUT's terms.
   If that only shows once OUTPUT is written, as on a disk that ignores case, it's refused then.
+- FILE may be standard error's file only as `-`, /dev/stdout, /dev/stderr, /dev/fd/N,
+  /proc/self/fd/N or a direct link to one. The list then follows the report, even after
+  `> log 2> log`.
 - If the list can't be kept or saved, the run still writes OUTPUT and the whole report, leaves FILE
   as it was, and exits with 3.
 - A closed pipe gives the exit code 3 for `--missing -`. If it's named as /dev/stdout, it ends the

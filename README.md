@@ -43,6 +43,10 @@ are two limits:
 - **Blocks that were already sent to a stream can't be called back.** With OUTPUT `-`, a pipe or a
   device, they may hold a false return, so discard them if the exit code is 3.
 
+If standard error is an ordinary file, the run is refused where that's also OUTPUT or FILE, by any
+name, link or redirection. But `--missing -`, `/dev/stdout` or `/dev/stderr` may send the list after
+the report, and anything may share a terminal, a pipe, a socket or /dev/null with the report.
+
 ## Conventions
 Join settings with commas. Only `block` is required, and the first choice of each is its default.
 
@@ -256,9 +260,9 @@ One sender fills its blocks, and another splits anywhere, even into empty pieces
 lost, retried, repeated, moved or cut short, lose bytes, or have any marks and numbers at all. The
 checks are compared with plain ones, on returns whose lengths and serials slip. Other tests kill the
 command or fail its disk as it saves, and test/large.py takes a record of 260 MB through five
-conventions. test/same_file.py gives one file as two of INPUT, OUTPUT and FILE, by names, links and
-redirections. Simulated runs have INPUT changed before each file operation in turn, and
-test/changing_input.py changes it under the built program.
+conventions. test/same_file.py gives one file as two of INPUT, OUTPUT and FILE, or as standard error
+and one of the last two, by names, links and redirections. Simulated runs have INPUT changed before
+each file operation in turn, and test/changing_input.py changes it under the built program.
 
 test/memory.py fails if the program grows by more than 4 MB on a record or a broken chain of 65 MB,
 a record that's held back, a block that's retried 1,000 times, millions of pieces, half a million

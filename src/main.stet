@@ -9,7 +9,7 @@ import ./convention { Convention }
 import ./descriptor { Length }
 import ./fault { Fault }
 import ./input { Changed, Input }
-import ./places { are_one_file, will_be_one_file }
+import ./places { are_one_file, holds_report, is_stream, will_be_one_file }
 import ./reblock
 import ./receiver { Receiver }
 import ./serials
@@ -53,8 +53,10 @@ Options is cli.Cli {
 // The report is the only list of what was dropped, so a run that loses any of it has failed.
 type Report { is_whole: Bool = true }
 
-fn Report.print(edit self, text: Str) {
-  if Stderr.write("{text}\n") is :failed(_) { @is_whole = false }
+fn Report.print(edit self, text: Str) { @write("{text}\n") }
+
+fn Report.write(edit self, bytes: [u8]) {
+  if Stderr.write(bytes) is :failed(_) { @is_whole = false }
 }
 
 // A list of missing serials that's longer than this waits in a temporary file.
@@ -77,7 +79,7 @@ fn main() -> u8 {
 
 fn run(options: Options, edit report: Report) -> Summary {
   // The list is never saved before OUTPUT is complete.
-  claim before save_list(_, _) { io.save_or_print returned _ }
+  claim before save_list(_, _, _) { io.save_or_print returned _ }
 
   sender = parse_convention("--from", options.from)
   receiver = parse_receiver(options)
@@ -87,6 +89,7 @@ fn run(options: Options, edit report: Report) -> Summary {
   // The input is the only copy of whatever gets dropped.
   if are_one_file(input, output) { fail invalid("OUTPUT is the same file as INPUT") }
   if options.missing is some(file) { check_list_path(file.path(), input, output) }
+  if holds_report(output) { fail invalid("OUTPUT is the same file as standard error") }
 
   var source = Input.open(input), totals = Summary {}, list_error: io.Error? = none
   folder = io.temp_folder()
@@ -105,7 +108,7 @@ fn run(options: Options, edit report: Report) -> Summary {
     if options.missing is some(file) {
       // Two names may only turn out to be one now, as on a disk that ignores case.
       check_list_path(file.path(), input, output)
-      save_list(file.path(), edit list)
+      save_list(file.path(), edit list, edit report)
     }
   })
 
@@ -120,9 +123,12 @@ fn add_to_list(fault: Fault, edit list: Spool, edit error: io.Error?) {
   }
 }
 
-fn save_list(path: Path?, edit list: Spool) {
+fn save_list(path: Path?, edit list: Spool, edit report: Report) {
   var at: Size = 0
-  if path is none {
+  if holds_report(path) {
+    // After `> log 2> log`, standard output would write over the start of the report.
+    while list.next(edit at) is some(part) { report.write(part) }
+  } else if path is none {
     // Unlike a print, this fails if the pipe is closed, and doesn't end the program with 141.
     while list.next(edit at) is some(part) { io.write_stdout(part) }
   } else {
@@ -140,6 +146,10 @@ fn check_list_path(list: Path?, input: Path?, output: Path?) {
       or io.is_same_file(output else "/dev/stdout", list else "/dev/stdout")
       or will_be_one_file(output, list) {
     fail invalid("--missing is the same file as OUTPUT")
+  }
+
+  if holds_report(list) and not is_stream(list) {
+    fail invalid("--missing is the same file as standard error")
   }
 }
 

@@ -20,3 +20,24 @@ pub fn are_one_file(input: Path?, output: Path?) -> Bool {
   if has_stream and source.kind is :char_device | :socket { return false }
   source.is_same_file(target)
 }
+
+// Whether this is the ordinary file that standard error goes to. A missing path stands for standard
+// output.
+pub fn holds_report(path: Path?) -> Bool {
+  report = io.stat("/dev/stderr") else return false
+  report.kind is :file and io.stat(path else "/dev/stdout")?.is_same_file(report) == true
+}
+
+const stream_prefixes: List<Text> = ["/dev/stdout", "/dev/stderr", "/dev/fd/", "/proc/self/fd/"]
+
+// Whether this is `-`, the name of an open stream or a link to one, and not the name of a file.
+pub fn is_stream(path: Path?) -> Bool {
+  named = path else return true
+  stream_prefixes.any(prefix => named.display().starts_with(prefix))
+    or (link_text(named) is some(text) and stream_prefixes.any(prefix => text.starts_with(prefix)))
+}
+
+// What a link says, if this is one that can be read.
+fn link_text(path: Path) -> List<u8>? {
+  file_details.link_target(path) catch _ { none }
+}
