@@ -573,3 +573,18 @@ test "several runs go in one --expect" with scenarios {
     expect_list(options, "0001207001:a0001207002:b", "003-004\n", "0 rejected, 2")
   })
 }
+
+// What a run leaves if it's killed as it saves "out".
+const leftover = ".out.19f79b1921bbcfff.saving~"
+
+test "what a killed run left is refused as the input, unless the output is another" with scenarios {
+  with_tool(() => {
+    scenarios.write_file(leftover, sample[..32])
+    expect refusal("{to_24} {leftover} out").contains("rename")
+
+    outcome = run_command("{to_24} {leftover} -")
+    expect outcome.exit_code == 1 and outcome.stdout == "00013A1:wages^^^^^^^^^^^"
+    expect outcome.stderr.contains("1 broken chain")
+    expect scenarios.read_file(leftover) == sample[..32]
+  })
+}
