@@ -31,7 +31,7 @@ None.
     Filler is never taken for a piece.
 15. If INPUT's size or time changed while it was being read, the run fails and replaces no file.
 16. No option that's given is silently replaced by another.
-17. A run never throws away its own report.
+17. A run never removes its INPUT, or throws away its own report.
 
 ## Other rules
 - The formats are those in README.md. A return's header is its first N bytes, and N has no default.
@@ -72,6 +72,7 @@ None.
 - A run that finds INPUT changed prints no totals. The faults that it has reported by then may be
   false.
 - A run that's killed may leave part of its output in a hidden file beside OUTPUT, until the next.
+  A hard link to that file may be INPUT, since clearing the hidden name away doesn't remove it.
 - A return that's broken, empty or held back isn't checked. Any other is rejected for the first of
   these that applies: unreadable, wrong length, not expected, out of order. It then counts as
   rejected and nothing else, even if it's too long.

@@ -47,6 +47,10 @@ If standard error is an ordinary file, the run is refused where that's also OUTP
 name, link or redirection. But `--missing -`, `/dev/stdout` or `/dev/stderr` may send the list after
 the report, and anything may share a terminal, a pipe, a socket or /dev/null with the report.
 
+A run that's killed may leave a hidden file beside OUTPUT or FILE, which the next save of that name
+removes. So a run is refused if it would remove its own INPUT, OUTPUT or report that way. To rescue
+such a file, rename it first, or choose another OUTPUT.
+
 ## Conventions
 Join settings with commas. Only `block` is required, and the first choice of each is its default.
 
@@ -245,7 +249,7 @@ These jobs are only tested:
 - Getting the blocks into OUTPUT, including the last one, and the missing runs into the report, the
   totals and FILE.
 - Reading the command line, including the settings, RUNS and the fields' places, and telling whether
-  two names are one file.
+  two names are one file, or a save would remove a file that the run is using.
 - Noticing that INPUT changed during the run.
 - The exit code, the input's totals, and all that the report prints.
 - That changing the output's `fill` moves no piece and changes no report.
@@ -263,6 +267,7 @@ command or fail its disk as it saves, and test/large.py takes a record of 260 MB
 conventions. test/same_file.py gives one file as two of INPUT, OUTPUT and FILE, or as standard error
 and one of the last two, by names, links and redirections. Simulated runs have INPUT changed before
 each file operation in turn, and test/changing_input.py changes it under the built program.
+test/leftovers.py kills runs, and gives the hidden files that they leave to later ones.
 
 test/memory.py fails if the program grows by more than 4 MB on a record or a broken chain of 65 MB,
 a record that's held back, a block that's retried 1,000 times, millions of pieces, half a million

@@ -9,7 +9,7 @@ import ./convention { Convention }
 import ./descriptor { Length }
 import ./fault { Fault }
 import ./input { Changed, Input }
-import ./places { are_one_file, holds_report, is_stream, will_be_one_file }
+import ./places { are_one_file, holds_report, is_stream, will_be_one_file, would_clear }
 import ./reblock
 import ./receiver { Receiver }
 import ./serials
@@ -90,6 +90,7 @@ fn run(options: Options, edit report: Report) -> Summary {
   if are_one_file(input, output) { fail invalid("OUTPUT is the same file as INPUT") }
   if options.missing is some(file) { check_list_path(file.path(), input, output) }
   if holds_report(output) { fail invalid("OUTPUT is the same file as standard error") }
+  check_leftovers(output, input, output)
 
   var source = Input.open(input), totals = Summary {}, list_error: io.Error? = none
   folder = io.temp_folder()
@@ -151,6 +152,16 @@ fn check_list_path(list: Path?, input: Path?, output: Path?) {
   if holds_report(list) and not is_stream(list) {
     fail invalid("--missing is the same file as standard error")
   }
+
+  check_leftovers(list, input, output)
+}
+
+// A save clears away the hidden file that a killed one left, even if this run is using it.
+fn check_leftovers(saved: Path?, input: Path?, output: Path?) {
+  why = "is the same file as a killed run's leftover, which saving would remove, so rename it first"
+  if would_clear(saved, input else "/dev/stdin") { fail invalid("INPUT {why}") }
+  if would_clear(saved, output else "/dev/stdout") { fail invalid("OUTPUT {why}") }
+  if would_clear(saved, "/dev/stderr") { fail invalid("standard error {why}") }
 }
 
 fn parse_convention(option: Str, settings: Str) -> Convention {

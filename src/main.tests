@@ -588,3 +588,13 @@ test "what a killed run left is refused as the input, unless the output is anoth
     expect scenarios.read_file(leftover) == sample[..32]
   })
 }
+
+test "a leftover's name in another case counts just if the disk ignores case" with scenarios {
+  with_tool(() => {
+    ignores_case = each(false, true)
+    scenarios.main_host().edit_disk(disk => { disk.ignores_case = ignores_case })
+    scenarios.write_file(leftover, sample)
+    expect run_command("{to_24} {leftover} OUT").exit_code == if ignores_case { 2 } else { 0 }
+    expect scenarios.read_file(leftover) == sample
+  })
+}

@@ -1,6 +1,9 @@
 // Tells where the names and streams that a run is given lead to the same file.
 import file_details
+import file_trees
 import io
+import system
+import unix { FileInfo }
 
 // Whether there's no file at either path yet, and saving to both would make just one.
 pub fn will_be_one_file(first: Path?, second: Path?) -> Bool {
@@ -40,4 +43,37 @@ pub fn is_stream(path: Path?) -> Bool {
 // What a link says, if this is one that can be read.
 fn link_text(path: Path) -> List<u8>? {
   file_details.link_target(path) catch _ { none }
+}
+
+// A hidden file's name has less than the whole of a long one, but at least this many bytes of it.
+const name_bytes_kept = 200
+
+// Whether saving to `saved` would clear `file` away, as the hidden file that a killed save left.
+// That's named like .NAME.HASH.saving~, beside the file that's saved.
+pub fn would_clear(saved: Path?, file: Path) -> Bool {
+  // A redirected file may have no name, or none that we may see.
+  real_path = io.real_path(file) catch _ { file.display() }
+  hidden = last_name(system.raw_name_bytes(real_path))
+  if not file_trees.is_unfinished(hidden) { return false }
+  stem = hidden.cut_last('.').0.cut_last('.').0.strip_prefix(".") else return false
+
+  target = save_target(saved) else return false
+  name = target.name()?.bytes else return false
+  if not stem.first_items(name_bytes_kept).equals_no_case_ascii(name.first_items(name_bytes_kept)) {
+    return false
+  }
+
+  // This handle reaches only the names that a save of the target uses. The name is spelled as the
+  // save would spell it, so that the disk decides whether case matters.
+  :ok(folder) = FileInfo.open_parent(target, :read) else return false
+  spelled = concat([".", name.first_items(stem.size), hidden[1 + stem.size..]])
+  :ok(found) = FileInfo.stat(:below(folder.id(), spelled), false) else return false
+  file_details.metadata(file, true)?.is_same_file(found) == true
+}
+
+fn last_name(path: [u8]) -> [u8] { path.cut_last('/').1 else path }
+
+// Where a save would put its file. There's none behind a link that it wouldn't follow.
+fn save_target(path: Path?) -> Path? {
+  file_details.resolve_link(try path) catch io.Error { reason: :denied, .. } { none }
 }
