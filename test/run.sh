@@ -43,3 +43,8 @@ grep -q earlier log
 expect_exit 2 eval 'reblock in out 2> out'
 expect_exit 2 eval 'reblock in - > out 2>&1'
 grep -q 'same file as standard error' out
+
+# An input that isn't there is reported as that, with a list or without.
+ln -s no/gone nowhere
+expect_exit 3 reblock --serial-field 1:1 --expect 1-4 --missing list nowhere out
+grep -q 'no such file or folder' err
