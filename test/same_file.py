@@ -188,3 +188,26 @@ assert pathlib.Path("log").read_bytes() == REPORT
 for stream in [subprocess.PIPE, subprocess.DEVNULL, theirs, terminal]:
     for arguments in ["in -", "in /dev/stdout", f"{LIST} - in out"]:
         assert run(f"{arguments} 2>&1", stdout=stream).returncode == 1, (stream, arguments)
+
+# A list changes nothing that's said of an input that isn't there, even if its name is alike.
+os.symlink("no/gone", "lost")
+os.symlink("lost", "lost.soft")
+os.symlink("gone", "unmade")
+os.symlink("folder/gone", "deep")
+os.symlink("in/x", "odd")
+ABSENT = ["absent", "no/gone", "in/x", "lost", "lost.soft", "deep", "odd"]
+for source, target in itertools.product(ABSENT, ["fresh", "gone", "unmade", "list", "-"]):
+    outcome, plain = run(f"{LIST} {target} {source} out"), run(f"{source} out")
+    if (outcome.returncode, outcome.stderr) != (3, plain.stderr):
+        wrong.append((source, target))
+
+# Nor does a list that can't be saved stop a new output from being written.
+for target in ["no/gone", "lost"]:
+    pathlib.Path("fresh").unlink(missing_ok=True)
+    if run(f"{LIST} {target} in fresh").returncode != 3 or not os.path.exists("fresh"):
+        wrong.append(("in", target))
+assert not wrong, f"{len(wrong)} ways went wrong: {wrong}"
+
+# It's still refused if it would be where the input isn't.
+for source, target in itertools.product(["gone", "here/gone", "unmade"], repeat=2):
+    assert b"same file as INPUT" in run(f"{LIST} {target} {source} out").stderr, (source, target)
