@@ -88,6 +88,8 @@ None.
 - FILE may be standard error's file only as `-`, /dev/stdout, /dev/stderr, /dev/fd/N,
   /proc/self/fd/N or a direct link to one. The list then follows the report, even after
   `> log 2> log`.
+- An INPUT that isn't there is reported just as it is without `--missing`, unless FILE is plainly
+  where INPUT's name or link leads. That's refused as the same file.
 - If the list can't be kept or saved, the run still writes OUTPUT and the whole report, leaves FILE
   as it was, and exits with 3.
 - A closed pipe gives the exit code 3 for `--missing -`. If it's named as /dev/stdout, it ends the

@@ -9,7 +9,9 @@ import ./convention { Convention }
 import ./descriptor { Length }
 import ./fault { Fault }
 import ./input { Changed, Input }
-import ./places { are_one_file, holds_report, is_stream, will_be_one_file, would_clear }
+import ./places {
+  are_one_file, holds_report, is_stream, will_be_one_file, would_become_input, would_clear,
+}
 import ./reblock
 import ./receiver { Receiver }
 import ./serials
@@ -138,7 +140,7 @@ fn save_list(path: Path?, edit list: Spool, edit report: Report) {
 }
 
 fn check_list_path(list: Path?, input: Path?, output: Path?) {
-  if are_one_file(input, list) or will_be_one_file(input, list) {
+  if are_one_file(input, list) or would_become_input(list, input) {
     fail invalid("--missing is the same file as INPUT")
   }
 

@@ -193,6 +193,8 @@ test "a file that can't be read leaves the output as it was" with scenarios {
   with_tool(() => {
     expect run_command("{to_24} x out")
       == CommandResult { exit_code: 3, stderr: "reblock: \"x\": no such file or folder\n" }
+    expect run_command("{by_serial} 1-4 --missing list no/gone out")
+      == CommandResult { exit_code: 3, stderr: "reblock: \"no/gone\": no such file or folder\n" }
     expect scenarios.read_file("out") == "old"
   })
 }

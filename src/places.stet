@@ -9,8 +9,29 @@ import unix { FileInfo }
 pub fn will_be_one_file(first: Path?, second: Path?) -> Bool {
   (some(one), some(other)) = (first, second) else return false
   if io.stat(one) is not none or io.stat(other) is not none { return false }
-  (place, other_place) = (file_details.resolve_link(one), file_details.resolve_link(other))
+  (some(place), some(other_place)) = (save_target(one), save_target(other)) else return false
   io.is_within(place, other_place) and io.is_within(other_place, place)
+}
+
+// Whether there's no input, and a save would put a file just where it's looked for.
+//
+// `will_be_one_file` won't do, since the limits deny asking where a save of the input would go, or
+// looking at the folders above it.
+pub fn would_become_input(saved: Path?, input: Path?) -> Bool {
+  source = input else return false
+  if io.stat(source) is not none { return false }
+  target = save_target(saved) else return false
+  full_name(source) is some(name) and full_name(target) == name
+}
+
+// The absolute name of a file that may not be there, or of what it links to. There's none if its
+// folder isn't there either.
+fn full_name(path: Path) -> List<u8>? {
+  name = link_text(path) else (try path.name()).bytes
+  if name.starts_with("/") { return name }
+  :ok(folder) = FileInfo.open_parent(path, :read) else return none
+  :ok(folder_name) = FileInfo.real_path_of(folder) else return none
+  concat([system.raw_name_bytes(folder_name), "/", name])
 }
 
 // A missing path stands for a standard stream, which the shell may have redirected to a file.
