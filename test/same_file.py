@@ -149,10 +149,9 @@ STREAMS = [
     ("-", "1<> {}"),  # This has an offset of its own, at the start of the file.
     ("/dev/stdout", "1<> {}.hard"),
     ("/dev/stderr", ""),
-    ("errors", ""),
+    ("/dev/./stderr", ""),  # Only its link shows that this is a stream.
     ("/dev/fd/4", "4>> {}"),
 ]
-os.symlink("/dev/stderr", "errors")
 
 
 def is_refused(outcome, log):
