@@ -1,5 +1,6 @@
 // A slow and plain reader, which says what should come of some blocks and what should be reported.
-// It follows NOTES.md, has the whole input before it, and calls none of the program's code.
+// It follows README.md and NOTES.md, has the whole input before it, and calls none of the program's
+// code.
 import ./model { Block, Piece, Style }
 
 // A block with no pieces is a damaged one. The number is ignored unless the blocks are numbered.
