@@ -164,7 +164,8 @@ for way, log, role in itertools.product(
     NAMES + STREAMS, ["log", "log.soft", "log.hard"], ["in {}", LIST + " {} in out"]
 ):
     make("log", EARLIER)
-    make("out", b"old")
+    os.unlink("out")  # A development build adds a line to the report if it saves over a hard link.
+    pathlib.Path("out").write_bytes(b"old")
     operand, redirection = named(way, "log")
     arguments = f"{role.format(operand)} {redirection} 2>> {log}"
     outcome = run(arguments)
@@ -172,7 +173,7 @@ for way, log, role in itertools.product(
     if role.startswith(LIST) and way in STREAMS:
         is_right = outcome.returncode == 1 and after == EARLIER + REPORT + b"2\n"
     else:
-        is_right = is_refused(outcome, after) and contents("out") == [b"old", b"old"]
+        is_right = is_refused(outcome, after) and pathlib.Path("out").read_bytes() == b"old"
     if not is_right or after != linked:
         wrong.append(arguments)
 assert not wrong, f"{len(wrong)} ways went wrong: {wrong}"
