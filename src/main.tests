@@ -470,6 +470,78 @@ fn expect_run(from: Str, to: Str, input: Str, output: Str, remark: Str, exit_cod
   expect outcome.exit_code == exit_code and outcome.stderr.contains(remark)
 }
 
+const text_32 = "block=32,length=decimal"
+
+// Only the third record is too long for an empty block of 24 bytes.
+const with_long_record = "00013A1:wages00012B2:rent^^^^^^^00026C3:royalties-and-rent^^^^^^"
+
+test "with split=long, only a record that can't fit an empty block is split" with scenarios {
+  with_tool(() => {
+    output = "00013A1:wages^^^^^^^^^^^00012B2:rent10012C3:roya30019lties-and-rent^^^^^"
+    expect_run(text_32, "{text_24},split=long", with_long_record, output, "3 written, 1 split")
+  })
+}
+
+test "with split=never, a record that can't fit an empty block is left out" with scenarios {
+  with_tool(() => {
+    expect_run(
+      text_32,
+      "{text_24},split=never",
+      with_long_record,
+      "00013A1:wages^^^^^^^^^^^00012B2:rent^^^^^^^^^^^^",
+      `byte 32: record too long "C3:"`,
+      exit_code: 1,
+    )
+  })
+}
+
+test "a block's length and its number count as control" with scenarios {
+  with_tool(() => {
+    expect_run(
+      text_32,
+      "block=20,length=le16,sized=yes,numbered=yes",
+      "00013A1:wages00017B2:dividends^^",
+      "\x14\0\0\0\x01\0\0\0\x0c\0\0\0A1:wages"
+        + "\x14\0\0\0\x02\0\0\0\x0c\0\x01\0B2:divid"
+        + "\x10\0\0\0\x03\0\0\0\x08\0\x02\0ends",
+      "20 data (35.7%), 36 control, 0 filler",
+    )
+  })
+}
+
+test "an impossible length costs the rest of the input, and the return before it" with scenarios {
+  with_tool(() => {
+    input = "002400010A1:xx00010B2:yy009900010C3:zz001400010D4:ww"
+    output = "00010A1:xx^^^^^^^^^^^^^^"
+    expect_salvage("{text_24},sized=yes", input, output, "dropped the last 28 bytes")
+  })
+}
+
+test "after a gap in the numbers, the run goes on but the chain doesn't" with scenarios {
+  with_tool(() => {
+    input = "000110016A1:dividend000330008ent00008C3:"
+    remark = "it's number 3, and not 2; went on from it"
+    expect_salvage(numbered_20, input, "00008C3:^^^^^^^^^^^^^^^^", remark)
+  })
+}
+
+test "no input prints no blocks" with scenarios {
+  with_tool(() => expect_run(text_32, text_24, "", "", "0 data, 0 control, 0 filler"))
+}
+
+test "a header or a filler that can't work is refused before any block is printed" with scenarios {
+  with_tool(() => {
+    (options, complaint) = each(
+      ("--to {text_24} --header 20", "more than the 19 bytes"),
+      ("--to block=1111,length=decimal,fill=31 --header 3", "could be read as a piece"),
+    )
+
+    outcome =
+      run_command("--from {text_32} {options} - -", input: "00013A1:wages00017B2:dividends^^")
+    expect outcome.exit_code == 2 and outcome.stdout == "" and outcome.stderr.contains(complaint)
+  })
+}
+
 const spaced_24 = "{text_24},fill=20"
 
 test "the output's filler is the byte that's chosen, and counts as filler" with scenarios {
