@@ -3,11 +3,13 @@
 import codec
 import random
 import system { FakeDisk }
+import ./chain { Broken }
 import ./checks { Field, Serials }
 import ./convention
 import ./model { Block, Cut, HeaderSize, RecordSize, Style }
 import ./model_checks { Place, Rules }
 import ./model_reader { Arrival }
+import ./serials
 
 with Fs, Disk, FileInfo, FileControl = FakeDisk.new()
 
