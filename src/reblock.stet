@@ -6,6 +6,7 @@ import ./block { Damage }
 import ./chain { is_open }
 import ./checks { Checks }
 import ./convention { Convention }
+import ./cutter { Cutter, Span, Window }
 import ./fault { Fault }
 import ./layout { Piece }
 import ./numbering { Number }
@@ -29,24 +30,22 @@ pub fn reblock(
   file_changes.spool_with(spool_folder, spool_memory, (edit spool) => {
     var job = Job {
       sender,
+      cutter: Cutter(sender),
       sequence: Sequence(sender.format.notation),
       assembler: Assembler(receiver, checks),
     }
 
     job.take_input(edit input, edit spool, emit, report)
     job.assembler.finish(emit, report)
-    Summary { ..job.assembler.summary, input_blocks: job.blocks, input_bytes: input.position() }
+    Summary {
+      ..job.assembler.summary,
+      input_blocks: job.cutter.blocks,
+      input_bytes: input.position(),
+    }
   })
 }
 
-// Returns how many bytes were left.
-fn skip_rest(edit input: io.Reader) -> Size {
-  start = input.position()
-  while input.fill(1) > 0 { input.skip(input.buffered().size) }
-  input.position() - start
-}
-
-type Job { sender: Convention, sequence: Sequence, assembler: Assembler, blocks: Size = 0 }
+type Job { sender: Convention, cutter: Cutter, sequence: Sequence, assembler: Assembler }
   claim @sequence.notation == @sender.format.notation
 
   // The sequence allows for a damaged block's number, so no chain may be open after one.
@@ -62,82 +61,56 @@ fn Job.take_input(
   proved require @assembler.is_held_in(spool)
   claim if succeeds { @assembler.chain.pending_bytes() == 0 }
 
-  var pieces = List<Piece>(), follows_damage = false
-
-  // A block stays at the front of the buffer, and its last piece waits, until the next is read.
-  var previous_size: Size = 0, waiting: Piece? = none
-
-  // This reads as far as the number of the block after.
-  reach = @sender.block_size + @sender.framing.prefix_size()
-  while input.fill(previous_size + reach) > previous_size {
+  // A block's last piece waits until the next block shows whether it can be trusted.
+  var pieces = List<Piece>(), waiting: Piece? = none, follows_damage = false
+  loop {
     invariant @assembler.is_held_in(spool)
 
-    (previous, bytes) = (input.buffered()[..previous_size], input.buffered()[previous_size..])
-    offset = Size(input.position() + previous_size)
-    @blocks += 1
-
-    // Searching for the next block could mistake a record's data for one.
-    size = block.size_of_next(@sender, bytes) else break
-    is_cut = bytes.size < size
-    reading = read_block(@sender, size, bytes, follows_damage, edit pieces)
+    @cutter.advance(edit input)
+    window = @cutter.window(input)
+    found = read_block(@sender, window, follows_damage, edit pieces)
     if waiting.take() is some(piece) {
-      is_suspect = @casts_doubt(reading, is_cut, pieces)
-      @assembler.add(
-        input_piece(piece, input.position(), previous, is_suspect),
-        edit spool,
-        emit,
-        report,
-      )
+      is_suspect = @casts_doubt(window, found, pieces)
+      @assembler.add(piece_of(window.previous, piece, is_suspect), edit spool, emit, report)
     }
 
-    if @admit_block(offset, size, bytes, previous, reading, report) {
-      if not is_cut { waiting = pieces.pop() }
-      for piece in pieces {
-        @assembler.add(input_piece(piece, offset, bytes, false), edit spool, emit, report)
-      }
-
-      if is_cut {
-        @assembler.interrupt(:unfinished_block(offset, pieces.size), report)
-      }
-    }
-
+    reading = found else break
     follows_damage = reading is :damaged(_)
-    input.skip(replace(edit previous_size, min(size, bytes.size)))
+    if not @admit_block(window, reading, report) { continue }
+
+    if not window.is_cut { waiting = pieces.pop() }
+    for piece in pieces {
+      @assembler.add(piece_of(window.current, piece), edit spool, emit, report)
+    }
+
+    if window.is_cut {
+      @assembler.interrupt(:unfinished_block(window.current.offset, pieces.size), report)
+    }
   }
 
-  has_bad_length = input.buffered().size > previous_size
-  if waiting is some(piece) {
-    last = input_piece(piece, input.position(), input.buffered(), has_bad_length)
-    @assembler.add(last, edit spool, emit, report)
-  }
-
-  input.skip(previous_size)
-  if has_bad_length {
-    offset = Size(input.position())
-    @assembler.interrupt(:bad_block_length(offset, skip_rest(edit input)), report)
-  }
-
+  if @cutter.skip_rest(edit input) is some(fault) { @assembler.interrupt(fault, report) }
   @assembler.end_input(report)
 }
 
-// Whether this block suggests that the one before it lost bytes. That one would have taken in the
-// start of this one, and may still look sound.
-inline fn Job.casts_doubt(self, reading: Reading, is_cut: Bool, pieces: [Piece]) -> Bool {
-  :readable(found) = reading else return true
-  is_cut and (pieces.is_empty() or (found is some(number) and @sequence.is_behind(number)))
+inline fn piece_of(span: Span, piece: Piece, is_suspect: Bool = false) -> InputPiece {
+  data = span.bytes[piece.start..piece.end]
+  InputPiece { mark: piece.mark, offset: span.offset + piece.offset, data, is_suspect }
 }
 
-// Returns whether a block's pieces may be used. `bytes` may go on past the block, and `previous` is
-// the block directly before it.
-fn Job.admit_block(
-  edit self,
-  offset: Size,
-  size: Size,
-  bytes: [u8],
-  previous: [u8],
-  reading: Reading,
-  report: fn(Fault),
-) -> Bool {
+// Whether what was found suggests that the previous block lost bytes. That one would have taken in
+// the start of this one, and may still look sound.
+inline fn Job.casts_doubt(self, window: Window, found: Reading?, pieces: [Piece]) -> Bool {
+  match found {
+    none => not window.after.is_empty()
+    some(:damaged(_)) => true
+    some(:readable(given)) => window.is_cut
+      and (pieces.is_empty() or (given is some(number) and @sequence.is_behind(number)))
+  }
+}
+
+// Returns whether the current block's pieces may be used.
+fn Job.admit_block(edit self, window: Window, reading: Reading, report: fn(Fault)) -> Bool {
+  spec bytes = window.current.bytes
   proved require reading.has_number_of(@sender, bytes)
   claim identical(@assembler.packer, old @assembler.packer) and @sender == old @sender
 
@@ -150,7 +123,7 @@ fn Job.admit_block(
 
   // No chain crosses a fault, unless that's a dropped copy of the sound block before. Otherwise the
   // chain is left as it was.
-  spec is_copy = reading is :readable(some(_)) and bytes.first_items(size) == previous
+  spec is_copy = reading is :readable(some(_)) and bytes == window.previous.bytes
   claim if @assembler.summary.fault_count() > (old @assembler.summary).fault_count()
       and (result or not is_copy) {
     @assembler.chain.marks == []
@@ -176,6 +149,7 @@ fn Job.admit_block(
     layout.has_number(@sender, bytes, @sequence.last) and @sequence.unread == 0
   }
 
+  offset = window.current.offset
   if reading is :damaged(damage) {
     @assembler.interrupt(:damaged_block(offset, damage.flaw, offset + damage.offset), report)
     @sequence.skip_damaged()
@@ -185,14 +159,13 @@ fn Job.admit_block(
   :readable(some(number)) = reading else return true
 
   expected = @sequence.expected()
-  following = if bytes.size > size { block.number_of(@sender, bytes[size..]) } else { none }
-  order = @sequence.admit(number, following)
+  order = @sequence.admit(number, block.number_of(@sender, window.after))
   if order is :next { return true }
 
   // A drive that retries a write leaves an exact copy, and then no piece is missing. Any other
   // repeat could be the start of another file, whose numbers would seem to go on with this chain.
   fault = Fault.out_of_sequence(offset, number, expected, order is :stray)
-  is_retry = order is :stray and bytes.first_items(size) == previous
+  is_retry = order is :stray and window.current.bytes == window.previous.bytes
   if is_retry { @assembler.note(fault, report) } else { @assembler.interrupt(fault, report) }
 
   order is not :stray
@@ -211,48 +184,37 @@ spec fn Reading.has_number_of(self, sender: Convention, bytes: [u8]) -> Bool {
   }
 }
 
-// Finds a block's pieces and its number. `bytes` may go on past the block.
+// Finds the current block's pieces and its number. It's none if there are no more blocks.
 inline fn read_block(
   sender: Convention,
-  size: Size,
-  bytes: [u8],
+  window: Window,
   follows_damage: Bool,
   edit pieces: List<Piece>,
-) -> Reading {
-  claim if result is :readable(_) {
-    layout.begins_with(sender, bytes.first_items(size), pieces)
-      and layout.are_all(sender, bytes.first_items(size), pieces)
+) -> Reading? {
+  claim (result is not none) == window.has_block()
+  claim if result is some(:readable(_)) {
+    layout.begins_with(sender, window.current.bytes, pieces)
+      and layout.are_all(sender, window.current.bytes, pieces)
   }
 
-  claim result.has_number_of(sender, bytes)
-  claim if follows_damage and bytes.size < size { result is :damaged(_) }
+  claim if result is some(reading) { reading.has_number_of(sender, window.current.bytes) }
+  claim if follows_damage and window.is_cut { result is none | some(:damaged(_)) }
+
+  if not window.has_block() { return none }
+  bytes = window.current.bytes
 
   // A sized block that seems cut short may have a wrong length instead. It would then take in the
   // blocks after it, and each of those can look just like a whole record. After damage, a block may
   // be short because bytes were lost before it, and then it doesn't begin where it seems to.
-  if bytes.size < size
+  if window.is_cut
       and (sender.framing.is_sized or follows_damage or bytes.size < sender.first_offset()) {
     return :damaged(Damage { flaw: :cut_short, offset: bytes.size })
   }
 
-  block.find_pieces(sender, bytes.first_items(size), edit pieces) catch damage {
-    return :damaged(damage)
-  }
-
+  block.find_pieces(sender, bytes, edit pieces) catch damage { return :damaged(damage) }
   if not sender.framing.is_numbered { return :readable(none) }
   number = block.number_of(sender, bytes)
     else return :damaged(Damage { flaw: :bad_number, offset: sender.framing.number_offset() })
 
   :readable(number)
-}
-
-// `bytes` begin with the piece's block.
-inline fn input_piece(
-  piece: Piece,
-  block_offset: Size,
-  bytes: [u8],
-  is_suspect: Bool,
-) -> InputPiece {
-  data = bytes[piece.start..piece.end]
-  InputPiece { mark: piece.mark, offset: block_offset + piece.offset, data, is_suspect }
 }
