@@ -3,6 +3,7 @@
 import codec
 import random
 import system { FakeDisk }
+import ./block
 import ./chain { Broken }
 import ./checks { Field, Serials }
 import ./convention
