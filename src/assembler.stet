@@ -44,7 +44,8 @@ pub spec fn Assembler.is_held_in(self, spool: Spool) -> Bool {
     or (spool.size == @chain.pending_bytes() and spool.size == @held.size)
 }
 
-pub fn Assembler.add(
+// This runs for every piece. Without `inline` here and on its helpers, short records are slower.
+pub inline fn Assembler.add(
   edit self,
   piece: InputPiece,
   edit spool: Spool,
@@ -125,22 +126,9 @@ pub fn Assembler.add(
   proof checks.a_header_speaks_for_its_record(record, @receiver.header_size)
   step = @chain.follow(piece.mark, piece.offset, piece.data.size)
   @report_broken(step.broken, report)
-  match step.action {
-    :pass => @deliver(piece, edit spool, emit, report)
-    :start => {
-      spool.clear()
-      @header.clear()
-      @held = proof_only([])
-      @record_offset = piece.offset
-      @hold(piece.data, edit spool)
-    }
-    :append => @hold(piece.data, edit spool)
-    :finish => {
-      @hold(piece.data, edit spool)
-      @deliver(piece, edit spool, emit, report)
-    }
-    :drop => {}
-  }
+  if step.action is :start { @begin_holding(piece.offset, edit spool) }
+  if step.action is :start | :append | :finish { @hold(piece.data, edit spool) }
+  if step.action is :pass | :finish { @deliver(piece, edit spool, emit, report) }
 }
 
 // Writes the last block, and reports the serials that never came.
@@ -215,6 +203,13 @@ inline fn refusal(
   none
 }
 
+fn Assembler.begin_holding(edit self, offset: Size, edit spool: Spool) {
+  spool.clear()
+  @header.clear()
+  @held = proof_only([])
+  @record_offset = offset
+}
+
 fn Assembler.hold(edit self, data: [u8], edit spool: Spool) {
   proved require spool.size + data.size <= 1 << 56  // A spool counts no further.
   claim identical(self, Assembler { ..old self, header: @header, held: @held })
@@ -227,7 +222,7 @@ fn Assembler.hold(edit self, data: [u8], edit spool: Spool) {
 }
 
 // Notes that a record is written, and reports the serials that can't be any more.
-fn Assembler.tick_off(edit self, serial: Serial, report: fn(Fault)) {
+inline fn Assembler.tick_off(edit self, serial: Serial, report: fn(Fault)) {
   proved require @checks?.serials is some(given)
     and given.roll.expects(serial)
     and serial >= given.roll.next()
@@ -270,7 +265,7 @@ pub fn Assembler.end_input(edit self, report: fn(Fault)) {
   @report_broken(@chain.interrupt(:end_of_input), report)
 }
 
-fn Assembler.report_broken(edit self, found: Broken?, report: fn(Fault)) {
+inline fn Assembler.report_broken(edit self, found: Broken?, report: fn(Fault)) {
   claim @summary.broken_chains == old @summary.broken_chains + Int(found is not none)
   claim @summary.too_long == old @summary.too_long and @summary.rejected == old @summary.rejected
   claim identical(self, Assembler { ..old self, summary: @summary })

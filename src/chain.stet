@@ -41,7 +41,7 @@ pub spec fn shows_break(marks: [Mark], mark: Mark) -> Bool {
   (mark is :whole | :first and is_open(marks)) or (mark is :last and not awaits_last(marks))
 }
 
-pub fn Chain.follow(edit self, mark: Mark, offset: Size, size: Length) -> Step {
+pub inline fn Chain.follow(edit self, mark: Mark, offset: Size, size: Length) -> Step {
   claim @marks == old @marks + [mark]
 
   // A record is a whole piece, or else a first, any middles and a last, with nothing between them.

@@ -97,7 +97,7 @@ inline fn piece_of(span: Span, piece: Piece, is_suspect: Bool = false) -> InputP
 }
 
 // Returns whether the current block's pieces may be used.
-fn Job.admit_block(edit self, window: Window, reading: Reading, report: fn(Fault)) -> Bool {
+inline fn Job.admit_block(edit self, window: Window, reading: Reading, report: fn(Fault)) -> Bool {
   spec bytes = window.current.bytes
   proved require reading.has_number_of(@chooser.sender, bytes)
   claim identical(@assembler.packer, old @assembler.packer)
