@@ -8,10 +8,9 @@ import ./checks { Checks, Field, Serials }
 import ./convention { Convention }
 import ./descriptor { Length }
 import ./fault { Fault }
+import ./file_rules { Clash, Files }
 import ./input { Changed, Input }
-import ./places {
-  are_one_file, holds_report, is_stream, will_be_one_file, would_become_input, would_clear,
-}
+import ./places { Place }
 import ./reblock
 import ./receiver { Receiver }
 import ./serials
@@ -70,6 +69,7 @@ fn main() -> u8 {
   totals = run(options, edit report) catch failure {
     return match failure {
       cli.Error(e) => cli.report(e)
+      Clash(clash) => cli.report(invalid(clash.message()))
       io.Error(e) => io.report(3, "reblock: {e}")
       Changed(_) => io.report(3, "reblock: INPUT changed while it was being read")
     }
@@ -86,18 +86,13 @@ fn run(options: Options, edit report: Report) -> Summary {
   sender = parse_convention("--from", options.from)
   receiver = parse_receiver(options)
   checks = parse_checks(options)
-  (input, output) = (options.input.path(), options.output.path())
+  files = files_of(options)
+  files.check()
 
-  // The input is the only copy of whatever gets dropped.
-  if are_one_file(input, output) { fail invalid("OUTPUT is the same file as INPUT") }
-  if options.missing is some(file) { check_list_path(file.path(), input, output) }
-  if holds_report(output) { fail invalid("OUTPUT is the same file as standard error") }
-  check_leftovers(output, input, output)
-
-  var source = Input.open(input), totals = Summary {}, list_error: io.Error? = none
+  var source = Input.open(files.input), totals = Summary {}, list_error: io.Error? = none
   folder = io.temp_folder()
   file_changes.spool_with(folder, list_memory, (edit list) => {
-    io.save_or_print(output, emit => {
+    io.save_or_print(files.output.path, emit => {
       totals = source.read_with((edit reader) => {
         reblock.reblock(edit reader, sender, receiver, checks, folder, emit, fault => {
           report.print("reblock: {fault.message()}")
@@ -108,10 +103,10 @@ fn run(options: Options, edit report: Report) -> Summary {
 
     report.print(totals.text(checks))
     if list_error is some(e) { fail e }
-    if options.missing is some(file) {
+    if files.list is some(place) {
       // Two names may only turn out to be one now, as on a disk that ignores case.
-      check_list_path(file.path(), input, output)
-      save_list(file.path(), edit list, edit report)
+      files.check_list()
+      save_list(place, edit list, edit report)
     }
   })
 
@@ -126,44 +121,25 @@ fn add_to_list(fault: Fault, edit list: Spool, edit error: io.Error?) {
   }
 }
 
-fn save_list(path: Path?, edit list: Spool, edit report: Report) {
+fn save_list(place: Place, edit list: Spool, edit report: Report) {
   var at: Size = 0
-  if holds_report(path) {
+  if place.collides_with(Place.report()) {
     // After `> log 2> log`, standard output would write over the start of the report.
     while list.next(edit at) is some(part) { report.write(part) }
-  } else if path is none {
+  } else if place.path is none {
     // Unlike a print, this fails if the pipe is closed, and doesn't end the program with 141.
     while list.next(edit at) is some(part) { io.write_stdout(part) }
   } else {
-    io.save_or_print(path, add => while list.next(edit at) is some(part) { add(part) })
+    io.save_or_print(place.path, add => while list.next(edit at) is some(part) { add(part) })
   }
 }
 
-fn check_list_path(list: Path?, input: Path?, output: Path?) {
-  if are_one_file(input, list) or would_become_input(list, input) {
-    fail invalid("--missing is the same file as INPUT")
+fn files_of(options: Options) -> Files {
+  Files {
+    input: Place { role: :input, path: options.input.path() },
+    output: Place { role: :output, path: options.output.path() },
+    list: options.missing.map(file => Place { role: :list, path: file.path() }),
   }
-
-  // Even in a socket or a terminal, the list would seem to be more blocks.
-  if (output is none and list is none)
-      or io.is_same_file(output else "/dev/stdout", list else "/dev/stdout")
-      or will_be_one_file(output, list) {
-    fail invalid("--missing is the same file as OUTPUT")
-  }
-
-  if holds_report(list) and not is_stream(list) {
-    fail invalid("--missing is the same file as standard error")
-  }
-
-  check_leftovers(list, input, output)
-}
-
-// A save clears away the hidden file that a killed one left, even if this run is using it.
-fn check_leftovers(saved: Path?, input: Path?, output: Path?) {
-  why = "is the same file as a killed run's leftover, which saving would remove, so rename it first"
-  if would_clear(saved, input else "/dev/stdin") { fail invalid("INPUT {why}") }
-  if would_clear(saved, output else "/dev/stdout") { fail invalid("OUTPUT {why}") }
-  if would_clear(saved, "/dev/stderr") { fail invalid("standard error {why}") }
 }
 
 fn parse_convention(option: Str, settings: Str) -> Convention {

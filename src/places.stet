@@ -1,27 +1,65 @@
-// Tells where the names and streams that a run is given lead to the same file.
+// The files and streams that a run is given, and whether writing to one would harm another.
 import file_details
 import file_trees
 import io
 import system
 import unix { FileInfo }
 
-// Whether there's no file at either path yet, and saving to both would make just one.
-pub fn will_be_one_file(first: Path?, second: Path?) -> Bool {
-  (some(one), some(other)) = (first, second) else return false
-  if io.stat(one) is not none or io.stat(other) is not none { return false }
-  (some(place), some(other_place)) = (save_target(one), save_target(other)) else return false
-  io.is_within(place, other_place) and io.is_within(other_place, place)
+// `label` is what messages call it.
+pub table Role | label: Str {
+  input        | "INPUT"
+  output       | "OUTPUT"
+  list         | "--missing"
+  report       | "standard error"
 }
 
-// Whether there's no input, and a save would put a file just where it's looked for.
-//
-// `will_be_one_file` won't do, since the limits deny asking where a save of the input would go, or
-// looking at the folders above it.
-pub fn would_become_input(saved: Path?, input: Path?) -> Bool {
-  source = input else return false
-  if io.stat(source) is not none { return false }
-  target = save_target(saved) else return false
-  full_name(source) is some(name) and full_name(target) == name
+// `path` is none for `-`, which is the role's standard stream. The report always goes to its own.
+pub data Place { role: Role, path: Path? }
+
+pub fn Place.report() -> Place { Place { role: :report, path: none } }
+
+// A path that leads to the file, even if it's a standard stream that the shell has redirected.
+fn Place.lookup_path(self) -> Path {
+  if @path is some(named) { return named }
+  match @role {
+    :input => "/dev/stdin"
+    :output | :list => "/dev/stdout"
+    :report => "/dev/stderr"
+  }
+}
+
+pub fn Place.stat(self) -> io.Stat? { io.stat(@lookup_path()) }
+
+// Whether writing here would write to the other's file, where the two can't share one.
+pub fn Place.collides_with(self, other: Place) -> Bool {
+  // Even in a socket or a terminal, the list would seem to be more blocks.
+  if other.role is :output and other.path is none and @path is none { return true }
+
+  theirs = other.stat() else return @role is :list and @would_create(other)
+
+  // Anything may share a terminal, a pipe or the like with the report.
+  if other.role is :report and theirs.kind is not :file { return false }
+  ours = @stat() else return false
+
+  // A terminal or a socket is often both streams, and what's written to it replaces no input.
+  has_dash = @path is none or other.path is none
+  if other.role is :input and has_dash and theirs.kind is :char_device | :socket { return false }
+  ours.is_same_file(theirs)
+}
+
+// Whether saving here would put a file just where the other is looked for, and isn't there yet.
+fn Place.would_create(self, absent: Place) -> Bool {
+  (some(ours), some(theirs)) = (@path, absent.path) else return false
+
+  // The limits deny asking where a save of the input would go, or looking at the folders above it.
+  if absent.role is :input {
+    target = save_target(ours) else return false
+    return full_name(theirs) is some(name) and full_name(target) == name
+  }
+
+  if @stat() is not none { return false }
+  (some(other), some(target)) = (save_target(theirs), save_target(ours)) else return false
+  io.is_within(other, target) and io.is_within(target, other)
 }
 
 // The absolute name of a file that may not be there, or of what it links to. There's none if its
@@ -34,29 +72,11 @@ fn full_name(path: Path) -> List<u8>? {
   concat([system.raw_name_bytes(folder_name), "/", name])
 }
 
-// A missing path stands for a standard stream, which the shell may have redirected to a file.
-pub fn are_one_file(input: Path?, output: Path?) -> Bool {
-  source = io.stat(input else "/dev/stdin") else return false
-  target = io.stat(output else "/dev/stdout") else return false
-
-  // A terminal or a socket is often both streams, and what's written to it replaces nothing.
-  has_stream = input is none or output is none
-  if has_stream and source.kind is :char_device | :socket { return false }
-  source.is_same_file(target)
-}
-
-// Whether this is the ordinary file that standard error goes to. A missing path stands for standard
-// output.
-pub fn holds_report(path: Path?) -> Bool {
-  report = io.stat("/dev/stderr") else return false
-  report.kind is :file and io.stat(path else "/dev/stdout")?.is_same_file(report) == true
-}
-
 const stream_prefixes: List<Text> = ["/dev/stdout", "/dev/stderr", "/dev/fd/", "/proc/self/fd/"]
 
 // Whether this is `-`, the name of an open stream or a link to one, and not the name of a file.
-pub fn is_stream(path: Path?) -> Bool {
-  named = path else return true
+pub fn Place.is_stream(self) -> Bool {
+  named = @path else return true
   stream_prefixes.any(prefix => named.display().starts_with(prefix))
     or (link_text(named) is some(text) and stream_prefixes.any(prefix => text.starts_with(prefix)))
 }
@@ -69,15 +89,17 @@ fn link_text(path: Path) -> List<u8>? {
 // A hidden file's name has less than the whole of a long one, but at least this many bytes of it.
 const name_bytes_kept = 200
 
-// Whether saving to `saved` would clear `file` away, as the hidden file that a killed save left.
+// Whether saving here would clear the other away, as the hidden file that a killed save left.
 // That's named like .NAME.HASH.saving~, beside the file that's saved.
-pub fn would_clear(saved: Path?, file: Path) -> Bool {
+pub fn Place.would_clear(self, other: Place) -> Bool {
   // A redirected file may have no name, or none that we may see.
+  file = other.lookup_path()
   real_path = io.real_path(file) catch _ { file.display() }
   hidden = last_name(system.raw_name_bytes(real_path))
   if not file_trees.is_unfinished(hidden) { return false }
   stem = hidden.cut_last('.').0.cut_last('.').0.strip_prefix(".") else return false
 
+  saved = @path else return false
   target = save_target(saved) else return false
   name = target.name()?.bytes else return false
   if not stem.first_items(name_bytes_kept).equals_no_case_ascii(name.first_items(name_bytes_kept)) {
@@ -95,6 +117,6 @@ pub fn would_clear(saved: Path?, file: Path) -> Bool {
 fn last_name(path: [u8]) -> [u8] { path.cut_last('/').1 else path }
 
 // Where a save would put its file. There's none behind a link that it wouldn't follow.
-fn save_target(path: Path?) -> Path? {
-  file_details.resolve_link(try path) catch io.Error { reason: :denied, .. } { none }
+fn save_target(path: Path) -> Path? {
+  file_details.resolve_link(path) catch io.Error { reason: :denied, .. } { none }
 }
