@@ -1,18 +1,18 @@
 // reblock --from SETTINGS --to SETTINGS --header N [CHECKS] INPUT OUTPUT
 import cli
-import file_changes { Spool }
 import io
 import system
-import unix { Stderr }
 import ./checks { Checks, Field, Serials }
 import ./convention { Convention }
 import ./descriptor { Length }
 import ./fault { Fault }
 import ./file_rules { Clash, Files }
 import ./input { Changed, Input }
+import ./missing_list
 import ./places { Place }
 import ./reblock
 import ./receiver { Receiver }
+import ./report { Report }
 import ./serials
 import ./summary { Summary }
 
@@ -51,87 +51,53 @@ Options is cli.Cli {
   output as "OUTPUT"
 }
 
-// The report is the only list of what was dropped, so a run that loses any of it has failed.
-type Report { is_whole: Bool = true }
-
-fn Report.print(edit self, text: Str) { @write("{text}\n") }
-
-fn Report.write(edit self, bytes: [u8]) {
-  if Stderr.write(bytes) is :failed(_) { @is_whole = false }
-}
-
-// A list of missing serials that's longer than this waits in a temporary file.
-const list_memory = 128 * 1024
-
 fn main() -> u8 {
   options = cli.read<Options>("reblock", reject_repeats: true) catch e { return cli.report(e) }
-  var report = Report {}
-  totals = run(options, edit report) catch failure {
-    return match failure {
+  run(options).exit_code() catch failure {
+    match failure {
       cli.Error(e) => cli.report(e)
       Clash(clash) => cli.report(invalid(clash.message()))
       io.Error(e) => io.report(3, "reblock: {e}")
       Changed(_) => io.report(3, "reblock: INPUT changed while it was being read")
     }
   }
-
-  if not report.is_whole { return 3 }
-  if totals.has_faults() { 1 } else { 0 }
 }
 
-fn run(options: Options, edit report: Report) -> Summary {
+fn run(options: Options) -> Report {
   // The list is never saved before OUTPUT is complete.
-  claim before save_list(_, _, _) { io.save_or_print returned _ }
+  claim before missing_list.save(_, _, _) { io.save_or_print returned _ }
 
   sender = parse_convention("--from", options.from)
   receiver = parse_receiver(options)
   checks = parse_checks(options)
   files = files_of(options)
   files.check()
+  missing_list.save_after(
+    files,
+    add_to_list => repack(files, sender, receiver, checks, add_to_list),
+  )
+}
 
-  var source = Input.open(files.input), totals = Summary {}, list_error: io.Error? = none
-  folder = io.temp_folder()
-  file_changes.spool_with(folder, list_memory, (edit list) => {
-    io.save_or_print(files.output.path, emit => {
-      totals = source.read_with((edit reader) => {
-        reblock.reblock(edit reader, sender, receiver, checks, folder, emit, fault => {
-          report.print("reblock: {fault.message()}")
-          if options.missing is not none { add_to_list(fault, edit list, edit list_error) }
-        })
+// Writes OUTPUT and the report, and passes each fault to `add_to_list` as well.
+fn repack(
+  files: Files,
+  sender: Convention,
+  receiver: Receiver,
+  checks: Checks?,
+  add_to_list: fn(Fault),
+) -> Report {
+  var input = Input.open(files.input), report = Report(), totals = Summary {}
+  io.save_or_print(files.output.path, emit => {
+    totals = input.read_with((edit reader) => {
+      reblock.reblock(edit reader, sender, receiver, checks, io.temp_folder(), emit, fault => {
+        report.print_fault(fault)
+        add_to_list(fault)
       })
     })
-
-    report.print(totals.text(checks))
-    if list_error is some(e) { fail e }
-    if files.list is some(place) {
-      // Two names may only turn out to be one now, as on a disk that ignores case.
-      files.check_list()
-      save_list(place, edit list, edit report)
-    }
   })
 
-  totals
-}
-
-// The report has the list too, so the run goes on even if it can't be kept.
-fn add_to_list(fault: Fault, edit list: Spool, edit error: io.Error?) {
-  :missing(missing, width) = fault else return
-  if error is none {
-    list.add("{missing.text(width)}\n") catch e { error = e }
-  }
-}
-
-fn save_list(place: Place, edit list: Spool, edit report: Report) {
-  var at: Size = 0
-  if place.collides_with(Place.report()) {
-    // After `> log 2> log`, standard output would write over the start of the report.
-    while list.next(edit at) is some(part) { report.write(part) }
-  } else if place.path is none {
-    // Unlike a print, this fails if the pipe is closed, and doesn't end the program with 141.
-    while list.next(edit at) is some(part) { io.write_stdout(part) }
-  } else {
-    io.save_or_print(place.path, add => while list.next(edit at) is some(part) { add(part) })
-  }
+  report.print_totals(totals, checks)
+  report
 }
 
 fn files_of(options: Options) -> Files {
