@@ -271,7 +271,7 @@ inline fn Assembler.report_broken(edit self, found: Broken?, report: fn(Fault)) 
   claim identical(self, Assembler { ..old self, summary: @summary })
 
   broken = found else return
-  @note(:broken_chain(broken, if broken.run.has_first { @header } else { [] }), report)
+  @note(:broken_chain(broken, if broken.stretch.has_first { @header } else { [] }), report)
 }
 
 // Counts a fault and reports it, and leaves the chain as it is.

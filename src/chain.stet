@@ -3,12 +3,12 @@
 import ./descriptor { Length, Mark }
 
 // Pieces in a row that seem to belong to one record. `offset` is where the first is in the input.
-pub data Run { offset: Size, has_first: Bool, pieces: Size = 0, bytes: Size = 0 }
+pub data Stretch { offset: Size, has_first: Bool, pieces: Size = 0, bytes: Size = 0 }
 
-// What came after a run that isn't a record.
+// What came after a stretch that isn't a record.
 pub type Ending = last_piece | next_record | damage | end_of_input
 
-pub data Broken { run: Run, ending: Ending }
+pub data Broken { stretch: Stretch, ending: Ending }
 
 // What to do with a piece's data.
 pub type Action =
@@ -21,9 +21,12 @@ pub type Action =
 pub data Step { action: Action, broken: Broken? = none }
 
 // `marks` are those of all the pieces since the input was last interrupted.
-pub type Chain { run: Run? = none, pub readonly marks: ProofOnly<List<Mark>> = proof_only([]) }
-  claim (@run is some(run) and run.has_first) == awaits_last(@marks)
-  claim (@run is not none) == is_open(@marks)
+pub type Chain {
+  stretch: Stretch? = none,
+  pub readonly marks: ProofOnly<List<Mark>> = proof_only([]),
+}
+  claim (@stretch is some(stretch) and stretch.has_first) == awaits_last(@marks)
+  claim (@stretch is not none) == is_open(@marks)
 
 pub fn Chain.new() -> Chain { Chain {} }
 
@@ -58,24 +61,24 @@ pub inline fn Chain.follow(edit self, mark: Mark, offset: Size, size: Length) ->
     == @pending_bytes()
       + (if result.action == :pass { size } else { 0 })
       + (if result.action == :finish { old @pending_bytes() + size } else { 0 })
-      + (if result.broken is some(broken) { broken.run.bytes } else { 0 })
+      + (if result.broken is some(broken) { broken.stretch.bytes } else { 0 })
 
   @marks = proof_only(@marks + [mark])
   match mark {
-    :whole => Step { action: :pass, broken: ended_by(@run.take(), :next_record) }
+    :whole => Step { action: :pass, broken: ended_by(@stretch.take(), :next_record) }
     :first => {
-      before = replace(edit @run, Run { offset, has_first: true }.with_piece(size))
+      before = replace(edit @stretch, Stretch { offset, has_first: true }.with_piece(size))
       Step { action: :start, broken: ended_by(before, :next_record) }
     }
     :middle => {
-      run = (@run else Run { offset, has_first: false }).with_piece(size)
-      @run = run
-      Step { action: if run.has_first { :append } else { :drop } }
+      stretch = (@stretch else Stretch { offset, has_first: false }).with_piece(size)
+      @stretch = stretch
+      Step { action: if stretch.has_first { :append } else { :drop } }
     }
     :last => {
-      run = (@run.take() else Run { offset, has_first: false }).with_piece(size)
-      if run.has_first { return Step { action: :finish } }
-      Step { action: :drop, broken: Broken { run, ending: :last_piece } }
+      stretch = (@stretch.take() else Stretch { offset, has_first: false }).with_piece(size)
+      if stretch.has_first { return Step { action: :finish } }
+      Step { action: :drop, broken: Broken { stretch, ending: :last_piece } }
     }
   }
 }
@@ -84,18 +87,20 @@ pub inline fn Chain.follow(edit self, mark: Mark, offset: Size, size: Length) ->
 pub fn Chain.interrupt(edit self, ending: Ending) -> Broken? {
   claim @marks == [] and @pending_bytes() == 0
   claim (result is not none) == is_open(old @marks)
-  claim old @pending_bytes() == if result is some(broken) { broken.run.bytes } else { 0 }
+  claim old @pending_bytes() == if result is some(broken) { broken.stretch.bytes } else { 0 }
 
   @marks = proof_only([])
-  ended_by(@run.take(), ending)
+  ended_by(@stretch.take(), ending)
 }
 
 pub spec fn Chain.pending_bytes(self) -> Int {
-  if @run is some(run) { run.bytes } else { 0 }
+  if @stretch is some(stretch) { stretch.bytes } else { 0 }
 }
 
-fn Run.with_piece(self, size: Length) -> Run {
-  Run { ..self, pieces: @pieces + 1, bytes: @bytes + size }
+fn Stretch.with_piece(self, size: Length) -> Stretch {
+  Stretch { ..self, pieces: @pieces + 1, bytes: @bytes + size }
 }
 
-fn ended_by(run: Run?, ending: Ending) -> Broken? { Broken { run: try run, ending } }
+fn ended_by(stretch: Stretch?, ending: Ending) -> Broken? {
+  Broken { stretch: try stretch, ending }
+}

@@ -17,8 +17,8 @@ fn follow_all(letters: Str) -> Text {
 }
 
 fn note(broken: Broken?, edit words: List<Text>) {
-  if broken is some(Broken { run, ending }) {
-    words.push("[{run.offset}+{run.pieces} {ending.name}]")
+  if broken is some(Broken { stretch, ending }) {
+    words.push("[{stretch.offset}+{stretch.pieces} {ending.name}]")
   }
 }
 

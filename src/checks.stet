@@ -1,4 +1,4 @@
-// Checks a complete return against what its own header states.
+// Checks a complete record against what its own header states.
 import ./descriptor { Length }
 import ./serials { Roll, Serial, covers }
 
@@ -6,7 +6,7 @@ must only panic explicitly
 
 pub type Width = Int where 1 <= it <= 18
 
-// A number in ASCII digits, which begins `at` bytes into a return.
+// A number in ASCII digits, which begins `at` bytes into a record.
 pub data Field { at: Length, width: Width }
 
 // Reads a field's place, such as "2:3".
@@ -27,7 +27,7 @@ pub spec fn Field.stated_in(self, bytes: [u8]) -> Int? {
   if every digit in digits { '0' <= digit <= '9' } { digits.parse_digits(10) } else { none }
 }
 
-// The number that a return states, unless it's too short for the field or that isn't all digits.
+// The number that a record states, unless it's too short for the field or that isn't all digits.
 pub fn Field.read(self, header: [u8]) -> Int? {
   claim result == @stated_in(header)
 
@@ -40,12 +40,12 @@ pub type Rejection =
   | not_expected
   | out_of_order
 
-// Where returns state their serials, and the account of those that should arrive.
+// Where records state their serials, and the account of those that should arrive.
 pub data Serials { field: Field, roll: Roll }
 
 pub data Checks { length: Field? = none, serials: Serials? = none }
 
-// Why a return of this size has to be left out, if it does.
+// Why a record of this size has to be left out, if it does.
 pub fn Checks.rejection(self, header: [u8], size: Size) -> Rejection? {
   // It's the first reason that applies.
   claim (result is none) == @admits(header, size)
@@ -107,10 +107,10 @@ pub fn Serials.serial_of(self, header: [u8]) -> Serial {
   proved require @field.stated_in(header) is some(serial) and covers(@roll.expected, serial)
   claim @field.stated_in(header) == result
 
-  @field.read(header) else panic("the return passed the checks")
+  @field.read(header) else panic("the record passed the checks")
 }
 
-// What the start of a return states, the whole of it states.
+// What the start of a record states, the whole of it states.
 pub proof fn a_header_speaks_for_its_record(record: [u8], header_size: Size) {
   spec header = record.first_items(header_size)
   claim every field: Field {

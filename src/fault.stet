@@ -26,8 +26,8 @@ pub spec fn Fault.is_broken_chain(self) -> Bool {
 
 pub fn Fault.message(self) -> Text {
   match self {
-    :broken_chain(Broken { run, ending }, header) => {
-      lack = if run.has_first {
+    :broken_chain(Broken { stretch, ending }, header) => {
+      lack = if stretch.has_first {
         "no last piece before {following(ending)}"
       } else if ending is :last_piece {
         "no first piece"
@@ -35,8 +35,8 @@ pub fn Fault.message(self) -> Text {
         "no first piece, and no last piece before {following(ending)}"
       }
 
-      "byte {run.offset}: broken chain{named(header)}: {lack}; dropped "
-        + "{run.pieces.with_noun("piece")} with {run.bytes.with_noun("byte")}"
+      "byte {stretch.offset}: broken chain{named(header)}: {lack}; dropped "
+        + "{stretch.pieces.with_noun("piece")} with {stretch.bytes.with_noun("byte")}"
     }
     :held_back(offset, size, header) => {
       "byte {offset}: broken chain{named(header)}: held back, since it ends its block and the "

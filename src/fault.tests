@@ -1,8 +1,8 @@
-import ./chain { Run }
+import ./chain { Stretch }
 
 fn broken(has_first: Bool, ending: Ending, header: [u8]) -> Text {
-  run = Run { offset: 80, has_first, pieces: 1, bytes: 75 }
-  Fault.broken_chain(Broken { run, ending }, header).message()
+  stretch = Stretch { offset: 80, has_first, pieces: 1, bytes: 75 }
+  Fault.broken_chain(Broken { stretch, ending }, header).message()
 }
 
 test "a broken chain says what it lacks" {

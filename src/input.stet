@@ -1,6 +1,6 @@
 // Opens INPUT, and refuses what was read from it if it changed meanwhile.
 //
-// A file that's written during a run can give the start of one return and the end of another, in
+// A file that's written during a run can give the start of one record and the end of another, in
 // blocks that look sound. So the reader is private, and can't be used without the check.
 import io
 import ./places { Place }

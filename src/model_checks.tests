@@ -1,5 +1,5 @@
-// Slow and plain checks on returns, which follow the ticket's words, keep every serial in a list,
-// and call none of the program's code.
+// Slow and plain checks on records. They follow "Checking returns by their headers" in README.md,
+// keep every serial in a list, and call none of the program's code.
 
 pub data Place { at: Int, width: Int }
 

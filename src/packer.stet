@@ -100,6 +100,11 @@ pub fn Packer.finish<E>(edit self, emit: fn([u8]) fails E) fails E {
     are_cut_from(@receiver, pieces_of(@writer.written), @sizes, 0)
   }
 
+  // The totals are those of the blocks that were written.
+  claim if succeeds {
+    is_space_of(@writer.space, @receiver.convention, @writer.written)
+  }
+
   @writer.close_block(emit)
 }
 

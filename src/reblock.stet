@@ -1,5 +1,8 @@
 // Streams records from a sender's blocks into a receiver's.
 //
+// Each tax return is one record. The code says "record", since it knows nothing of tax and `return`
+// is a keyword. The documents, and the tests that follow them, often say "return", as users do.
+//
 // The cutter finds each block, the chooser says whether to use it, and the assembler makes records
 // of its pieces and writes them. This module only passes things between the three.
 import file_changes { Spool }

@@ -205,7 +205,7 @@ test "damaged blocks cost just the records that were in them, or that end the bl
 
   dropped = outcome.faults.sum(fault => {
     match fault {
-      :broken_chain(broken, _) => broken.run.bytes
+      :broken_chain(broken, _) => broken.stretch.bytes
       :held_back(_, size, _) => size
       else => 0
     }
@@ -301,7 +301,7 @@ fn compare(
         data = pieces.flat_map(piece => piece.data)
         has_first = pieces[0].mark is :first
         broken = Broken {
-          run: chain.Run { offset, has_first, pieces: pieces.size, bytes: data.size },
+          stretch: chain.Stretch { offset, has_first, pieces: pieces.size, bytes: data.size },
           ending: chain.Ending.from_name(ending) else panic("no ending is called {ending}"),
         }
 

@@ -1,6 +1,6 @@
 // Keeps account of the serials that should arrive, and finds those that are missing.
 //
-// Returns are written in rising order, so a serial is missing as soon as a later one is written.
+// Records are written in rising order, so a serial is missing as soon as a later one is written.
 // Only the expected runs and the last serial have to be kept.
 
 pub type Serial = Int where 0 <= it <= 999_999_999_999_999_999
@@ -90,7 +90,7 @@ pub fn Roll.next(self) -> Int {
   if @last_written is some(serial) { serial + 1 } else { 0 }
 }
 
-// Notes that a return is written, and returns the runs that are missing because of that.
+// Notes that a record is written, and returns the runs that are missing because of that.
 pub fn Roll.tick_off(edit self, serial: Serial) -> List<Run> {
   proved require @expects(serial), serial >= @next()
   claim @expected == old @expected
@@ -103,7 +103,7 @@ pub fn Roll.tick_off(edit self, serial: Serial) -> List<Run> {
   skipped
 }
 
-// The runs that are missing too, if no more returns are written.
+// The runs that are missing too, if no more records are written.
 pub fn Roll.rest(self) -> List<Run> {
   // Each expected serial is either written or in the whole list, never both, and no other is in it.
   claim every serial: Int { covers(@listed + result, serial) == @lacks(serial) }
