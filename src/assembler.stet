@@ -160,12 +160,11 @@ inline fn Assembler.deliver(
     return
   }
 
-  @packer.begin(size, emit)
   if last.mark is :whole {
+    @packer.begin(size, emit)
     @packer.add(last.data, emit)
   } else {
-    var at: Size = 0
-    while spool.next(edit at) is some(part) { @packer.add(part, emit) }
+    release(edit spool, edit @packer, emit)
   }
 
   if @checks?.serials is some(serials) { @tick_off(serials.serial_of(start), report) }
@@ -219,6 +218,16 @@ fn Assembler.hold(edit self, data: [u8], edit spool: Spool) {
   @header.extend(data.first_items(@receiver.header_size - @header.size))
   @held = proof_only(@held + data)
   spool.add(data)
+}
+
+fn release(edit spool: Spool, edit packer: Packer, emit: fn([u8]) fails io.Error) {
+  proved require spool.size > 0
+  claim if succeeds { packer.sizes == old packer.sizes + [old spool.size] }
+  claim packer.receiver == old packer.receiver
+
+  packer.begin(spool.size, emit)
+  var at: Size = 0
+  while spool.next(edit at) is some(part) { packer.add(part, emit) }
 }
 
 // Notes that a record is written, and reports the serials that can't be any more.

@@ -7,6 +7,7 @@ import ./block
 import ./convention { Convention }
 import ./descriptor { Length }
 import ./fault { Fault }
+import ./layout
 
 // Some of the input, which begins at `offset`.
 pub data Span { offset: Size, bytes: [u8] }
@@ -34,6 +35,14 @@ pub fn Cutter.new(sender: Convention) -> Cutter { Cutter { sender } }
 
 // Moves on by one block.
 pub inline fn Cutter.advance(edit self, edit input: io.Reader) {
+  // The block is as long as it should be, unless the input ends first, and then it's cut short.
+  claim every size: Length {
+    if succeeds and layout.has_size(@sender, input.buffered()[@previous_size..], size) {
+      @current_size == min(size, input.buffered().size - @previous_size)
+        and @is_cut == (0 < @current_size < size)
+    }
+  }
+
   input.skip(replace(edit @previous_size, @current_size))
   _ = input.fill(@previous_size + @sender.block_size + @sender.framing.prefix_size())
   rest = input.buffered()[@previous_size..]

@@ -69,7 +69,7 @@ pub fn Packer.begin<E>(edit self, record_size: Size, emit: fn([u8]) fails E) fai
   @sizes = proof_only(@sizes + [record_size])
 }
 
-pub fn Packer.add<E>(edit self, bytes: [u8], emit: fn([u8]) fails E) fails E {
+pub inline fn Packer.add<E>(edit self, bytes: [u8], emit: fn([u8]) fails E) fails E {
   require bytes.size <= @record_left
   claim if succeeds { @record_left == old @record_left - bytes.size }
   claim if succeeds { @writer.added == old @writer.added + bytes }

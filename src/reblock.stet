@@ -69,6 +69,11 @@ fn Job.take_input(
   loop {
     invariant @assembler.is_held_in(spool)
 
+    // No piece is handed on between a damaged numbered block and the next one that's used.
+    invariant if waiting is not none and @chooser.sender.framing.is_numbered {
+      @chooser.sequence.unread == 0
+    }
+
     @cutter.advance(edit input)
     window = @cutter.window(input)
     found = @chooser.read(window, edit pieces)
@@ -95,6 +100,9 @@ fn Job.take_input(
 }
 
 inline fn piece_of(span: Span, piece: Piece, is_suspect: Bool = false) -> InputPiece {
+  claim result.data == span.bytes[piece.start..piece.end]
+  claim result.mark == piece.mark and result.is_suspect == is_suspect
+
   data = span.bytes[piece.start..piece.end]
   InputPiece { mark: piece.mark, offset: span.offset + piece.offset, data, is_suspect }
 }
