@@ -264,7 +264,7 @@ One sender fills its blocks, and another splits anywhere, even into empty pieces
 lost, retried, repeated, moved or cut short, lose bytes, or have any marks and numbers at all. The
 checks are compared with plain ones, on returns whose lengths and serials slip. Other tests kill the
 command or fail its disk as it saves, and test/large.py takes a record of 260 MB through five
-conventions. test/same_file.py gives one file as two of INPUT, OUTPUT and FILE, or as standard error
+conventions. Scripts in test/ give one file as two of INPUT, OUTPUT and FILE, or as standard error
 and one of the last two, by names, links and redirections. Simulated runs have INPUT changed before
 each file operation in turn, and test/changing_input.py changes it under the built program.
 test/leftovers.py kills runs, and gives the hidden files that they leave to later ones.

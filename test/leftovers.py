@@ -6,16 +6,8 @@ The hidden files come from runs that are really killed, so their names are whate
 import itertools
 import os
 import pathlib
-import subprocess
 
-SENT = b"00013A1:wages^^^10016B2:dividend"
-REPACKED = b"00013A1:wages^^^^^^^^^^^"
-COMMAND = 'exec "$PROGRAM" --from block=16,length=decimal --to block=24,length=decimal --header 3'
-LIST = "--serial-field 1:1 --expect 1-2 --missing"
-
-
-def run(arguments):
-    return subprocess.run(f"{COMMAND} {arguments}", shell=True, capture_output=True, timeout=60)
+from sample import LIST, REPACKED, SENT, read, run, start, write
 
 
 def files():
@@ -26,8 +18,7 @@ def files():
 def start_saving(name):
     """Returns a run that's waiting for more input, and the hidden file that it's writing."""
     before = set(files())
-    pipes = {"stdin": subprocess.PIPE, "stderr": subprocess.PIPE}
-    program = subprocess.Popen(f"{COMMAND} - {name}", shell=True, bufsize=0, **pipes)
+    program = start(f"- {name}")
     program.stdin.write(b"?" * 64)
     program.stderr.readline()  # The first fault shows that the save has begun.
     [hidden] = set(files()) - before
@@ -65,7 +56,7 @@ INPUTS = [
 ]
 
 os.mkdir("folder")
-pathlib.Path("in").write_bytes(SENT)
+write("in", SENT)
 NAMES = ["out", "folder/out", ".a.b", "é" * 120, "n" * 250]
 wrong = []
 for name, source in itertools.product(NAMES, INPUTS):
@@ -98,7 +89,7 @@ assert not wrong, f"{len(wrong)} ways went wrong: {wrong}"
 for name, other in itertools.permutations(NAMES + ["out2", "ou", "n" * 251], 2):
     hidden = left_by_killed_run(name)
     assert run(f"{hidden} {other}").returncode == 1, (name, other)
-    assert pathlib.Path(other).read_bytes() == REPACKED and hidden.read_bytes() == SENT
+    assert read(other) == REPACKED and read(hidden) == SENT
     hidden.unlink()
 
 # Any other run clears it away, and so does one that reads it by a second name of its own.
@@ -106,5 +97,5 @@ for source in ["in", "copy"]:
     hidden = left_by_killed_run("out")
     os.link(hidden, "copy")
     assert run(f"{source} out").returncode == 1 and not hidden.exists()
-    assert pathlib.Path("copy").read_bytes() == SENT
+    assert read("copy") == SENT
     os.unlink("copy")

@@ -1,0 +1,34 @@
+#!/usr/bin/env python3
+"""Checks what the built program, $PROGRAM, says of an input that isn't there, if there's a list."""
+import itertools
+import os
+
+from sample import LIST, case, run, write
+
+
+@case
+def a_list_changes_nothing_even_if_its_name_is_alike():
+    os.mkdir("folder")
+    write("out", b"old")
+    write("list", b"old")
+    os.symlink("no/gone", "lost")
+    os.symlink("lost", "lost.soft")
+    os.symlink("gone", "unmade")
+    os.symlink("folder/gone", "deep")
+    os.symlink("in/x", "odd")
+    absent = ["absent", "no/gone", "in/x", "lost", "lost.soft", "deep", "odd"]
+    wrong = []
+    for source, target in itertools.product(absent, ["fresh", "gone", "unmade", "list", "-"]):
+        outcome, plain = run(f"{LIST} {target} {source} out"), run(f"{source} out")
+        if (outcome.returncode, outcome.stderr) != (3, plain.stderr):
+            wrong.append((source, target))
+    assert not wrong, f"{len(wrong)} ways went wrong: {wrong}"
+
+
+@case
+def a_list_is_refused_where_the_input_should_be():
+    os.symlink(".", "here")
+    os.symlink("gone", "unmade")
+    for source, target in itertools.product(["gone", "here/gone", "unmade"], repeat=2):
+        outcome = run(f"{LIST} {target} {source} out")
+        assert b"same file as INPUT" in outcome.stderr, (source, target)
