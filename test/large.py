@@ -3,17 +3,12 @@
 import hashlib
 import os
 import random
-import struct
 import subprocess
 
-BLOCK = 65535
+from pieces import BLOCK, FIRST, LAST, MIDDLE, WHOLE, piece
+
 ROOM = BLOCK - 4
-WHOLE, FIRST, LAST, MIDDLE = range(4)
 noise = random.Random(1).randbytes(2 * BLOCK)
-
-
-def piece(mark, data):
-    return struct.pack(">HBB", len(data) + 4, mark, 0) + data
 
 
 def long_record(blocks, is_finished):

@@ -9,19 +9,14 @@ import subprocess
 import sys
 import time
 
-BLOCK = 65535
-WHOLE, FIRST, LAST, MIDDLE = range(4)
+from pieces import BLOCK, FIRST, LAST, MIDDLE, WHOLE, piece
 
 # A run may hold a few blocks, the spool's 128 KiB and the buffers of its input and output.
 ALLOWED_GROWTH_KB = 4096
 
 
-def piece(mark, size):
-    return struct.pack(">HBB", size + 4, mark, 0) + b"x" * size
-
-
-def full(mark):
-    return piece(mark, BLOCK - 4)
+def full(mark, prefix_size=0):
+    return piece(mark, b"x" * (BLOCK - prefix_size - 4))
 
 
 def peak_kb(pid):
@@ -69,7 +64,7 @@ def idle_kb():
         stderr=subprocess.DEVNULL,
     ) as program:
         # This is more than a pipe holds, so the program is under way once it's been written.
-        program.stdin.write(piece(WHOLE, 12) * 8192)
+        program.stdin.write(piece(WHOLE, b"x" * 12) * 8192)
         program.stdin.flush()
         return peak_kb(program.pid)
 
@@ -104,10 +99,10 @@ check("a record that's too long", long_record, 1, "1 record too", target="block=
 check("a record that's held back", long_record + [(b"?", 1)], 1, "dropped 65,662,062 bytes")
 check("a chain that never ends", long_chain, 1, "1,001 pieces with 65,596,531 bytes")
 check("a chain that never began", long_record[1:], 1, "1,001 pieces with 65,596,531 bytes")
-check("many records", [(piece(WHOLE, 11) * 4369, 1000)], 0, "4,369,000 written")
+check("many records", [(piece(WHOLE, b"x" * 11) * 4369, 1000)], 0, "4,369,000 written")
 check(
     "a record of many pieces, one to a block",
-    [(piece(FIRST, 1), 1), (piece(MIDDLE, 1) * 10_000, 800), (piece(LAST, 1), 1)],
+    [(piece(FIRST, b"x"), 1), (piece(MIDDLE, b"x") * 10_000, 800), (piece(LAST, b"x"), 1)],
     0,
     "8,000,002 data",
     source="block=5",
@@ -129,7 +124,7 @@ def numbered(number, contents):
 # The last piece comes after 1,000 copies of the first.
 check(
     "a block that's retried again and again",
-    [(numbered(1, piece(FIRST, BLOCK - 8)), 1001), (numbered(2, piece(LAST, BLOCK - 8)), 1)],
+    [(numbered(1, full(FIRST, prefix_size=4)), 1001), (numbered(2, full(LAST, prefix_size=4)), 1)],
     1,
     "0 broken chains, 0 damaged blocks, 1,000 out of sequence",
     source=f"block={BLOCK},numbered=yes",
@@ -137,10 +132,10 @@ check(
 
 # A record that's too long, a broken chain, a damaged block and a repeated one, again and again.
 faults = b"".join(
-    numbered(n, piece(WHOLE, 12))
-    + numbered(n + 1, piece(FIRST, 12))
+    numbered(n, piece(WHOLE, b"x" * 12))
+    + numbered(n + 1, piece(FIRST, b"x" * 12))
     + numbered(n + 2, b"?" * 16)
-    + numbered(n, piece(WHOLE, 12))
+    + numbered(n, piece(WHOLE, b"x" * 12))
     for n in range(1, 375_000, 3)
 )
 check(
@@ -156,7 +151,7 @@ check(
 serials = range(0, 1_500_000, 3)
 check(
     "a long list of missing serials",
-    [(b"".join(2 * (piece(WHOLE, 8)[:4] + b"%08d" % serial) for serial in serials), 1)],
+    [(b"".join(2 * piece(WHOLE, b"%08d" % serial) for serial in serials), 1)],
     1,
     "500,000 rejected, 1,000,000 missing",
     source="block=12",

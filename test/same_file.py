@@ -1,5 +1,5 @@
 #!/usr/bin/env python3
-"""Checks that the built program, $PROGRAM, refuses an OUTPUT that's INPUT, however they're given."""
+"""Checks that the built program, $PROGRAM, refuses one file as both INPUT and OUTPUT."""
 import itertools
 import os
 import pty
