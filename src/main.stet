@@ -72,22 +72,25 @@ fn run(options: Options) -> Report {
   checks = parse_checks(options)
   files = files_of(options)
   files.check()
-  missing_list.save_after(
-    files,
-    add_to_list => repack(files, sender, receiver, checks, add_to_list),
-  )
+
+  // This comes before any temporary file is opened, or /dev/fd/3 could lead to one of those.
+  var input = Input.open(files.input)
+  missing_list.save_after(files, add_to_list => {
+    repack(edit input, files.output, sender, receiver, checks, add_to_list)
+  })
 }
 
 // Writes OUTPUT and the report, and passes each fault to `add_to_list` as well.
 fn repack(
-  files: Files,
+  edit input: Input,
+  output: Place,
   sender: Convention,
   receiver: Receiver,
   checks: Checks?,
   add_to_list: fn(Fault),
 ) -> Report {
-  var input = Input.open(files.input), report = Report(), totals = Summary {}
-  io.save_or_print(files.output.path, emit => {
+  var report = Report(), totals = Summary {}
+  io.save_or_print(output.path, emit => {
     totals = input.read_with((edit reader) => {
       reblock.reblock(edit reader, sender, receiver, checks, io.temp_folder(), emit, fault => {
         report.print_fault(fault)

@@ -1,9 +1,9 @@
 #!/usr/bin/env python3
-"""Checks what the built program, $PROGRAM, says of an input that isn't there, if there's a list."""
+"""Checks what the built program, $PROGRAM, does with an input that isn't there."""
 import itertools
 import os
 
-from sample import LIST, case, run, write
+from sample import LIST, case, read, run, write
 
 
 @case
@@ -32,3 +32,14 @@ def a_list_is_refused_where_the_input_should_be():
     for source, target in itertools.product(["gone", "here/gone", "unmade"], repeat=2):
         outcome = run(f"{LIST} {target} {source} out")
         assert b"same file as INPUT" in outcome.stderr, (source, target)
+
+
+@case
+def a_descriptor_that_is_not_open_is_not_taken_for_a_temporary_file():
+    write("out", b"old")
+    for options, number in itertools.product(["", f"{LIST} list"], range(3, 7)):
+        # The reason that follows depends on which descriptors the build's runtime holds.
+        complaint = f'reblock: "/dev/fd/{number}": '.encode()
+        outcome = run(f"{options} /dev/fd/{number} out")
+        assert outcome.returncode == 3 and outcome.stderr.startswith(complaint), (options, number)
+        assert read("out") == b"old", (options, number)
