@@ -4,6 +4,8 @@
 None.
 
 ## Rules that must always hold
+"Limits" in README.md has the damage and the uses of files that the program can't see or undo.
+
 1. Every return that arrives intact comes out once, byte for byte and in order, unless the receiver
    has no way to take it. The exceptions are a return that's held back, those in a block that's cut
    short right after a damaged one, those in blocks whose numbers go back, and one that the checks
@@ -35,7 +37,6 @@ None.
 ### Blocks
 - `split` means nothing for the input. A sender may split any return anywhere, even in its header.
 - A block that's malformed anywhere, or has no pieces, is dropped whole, and breaks the open chain.
-- After a sized block whose length is impossible, the rest of the input is reported and dropped.
 - If the input ends inside a block, that's a fault. Its complete pieces are kept, unless it's sized
   or directly follows a damaged block. Then it's dropped whole, as one damaged block. If it's
   dropped as out of sequence, it holds a return back, even if it has complete pieces.
@@ -67,10 +68,9 @@ None.
   as it was, and exits with 3.
 
 ### Files
-- OUTPUT is replaced even if there were faults, and so it may not be the same file as INPUT, even
-  by way of `-` and a redirection. The program can't see this in `cat FILE | reblock … - FILE`.
-- FILE may not be OUTPUT even if that's a pipe, a terminal or `-`, nor INPUT, on OUTPUT's terms.
-  If that only shows once OUTPUT is written, as on a disk that ignores case, it's refused then.
+- OUTPUT or FILE may share a terminal or a socket with INPUT, if one of the two is given as `-`. But
+  FILE may not be OUTPUT even if that's a pipe, a terminal or `-`. If a clash only shows once OUTPUT
+  is written, as on a disk that ignores case, FILE is refused then.
 - FILE may be standard error's file only as `-`, /dev/stdout, /dev/stderr, /dev/fd/N,
   /proc/self/fd/N or a direct link to one. The list then follows the report, even after
   `> log 2> log`.
